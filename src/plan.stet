@@ -1,0 +1,49 @@
+// The packer's decisions: a block for each scene, which says how its text is made.
+import ./dominators { Tree }
+import ./layout { entry_overhead, frame_overhead, text_entry }
+import ./script { Scene }
+
+// An entry that can be copied from, which belongs to the scene at this level of the tree.
+pub data Source { scene: Int, level: Int, entry: Int, size: Int }
+
+// The `length` bytes from `at` are a copy of the source's bytes from `offset`.
+pub data Reference { at: Int, length: Int, source: Source, offset: Int = 0 }
+
+pub fn Reference.end(self) -> Int { @at + @length }
+
+pub fn Reference.is_whole(self) -> Bool { @length == @source.size }
+
+// A scene's text or a phrase. Its references are in order, and the bytes between them are written
+// out one by one.
+pub data Entry { bytes: List<u8>, references: List<Reference> = [] }
+
+pub data Block {
+  entries: List<Entry>,   // The text, and then the preface's phrases.
+  is_kept: Bool = false,  // Whether the scenes that this one dominates can copy from its text.
+}
+
+pub fn Block.text(self) -> read Entry { @entries[text_entry] }
+
+pub fn Block.preface(self) -> [Entry] { @entries[text_entry + 1..] }
+
+// Blocks that copy nothing.
+pub fn plain_blocks(scenes: [Scene]) -> List<Block> {
+  scenes.map(scene => Block { entries: [Entry { bytes: scene.text }] })
+}
+
+// How many bytes the player holds while it shows each scene.
+pub fn memory_needs(blocks: [Block], tree: Tree) -> List<Int> {
+  var needs = List.filled(blocks.size, 0), left_behind = List.filled(blocks.size, 0)
+  for scene in tree.order {
+    block = blocks[scene]
+    frame = frame_overhead + block.entries.sum(entry => entry_overhead + entry.bytes.size)
+    needs[scene] = frame + if scene == 0 { 0 } else { left_behind[tree.parents[scene]] }
+    left_behind[scene] = needs[scene] - if block.is_kept { 0 } else { block.text().bytes.size }
+  }
+
+  needs
+}
+
+pub fn peak_memory(blocks: [Block], tree: Tree) -> Int {
+  memory_needs(blocks, tree).max() else panic("a story has a scene")
+}

@@ -1,0 +1,179 @@
+// Turns blocks into a packed script. The same functions count the symbols, measure them and write
+// them, so a price that the packer works with is what the file will pay.
+import crc
+import leb128
+import cursor/bits
+import ./buckets
+import ./dominators { Tree }
+import ./huffman { Code }
+import ./layout { Alphabet }
+import ./plan { Block, Entry, Reference, Source }
+import ./script { Scene }
+
+trait Sink {
+  symbol(edit self, alphabet: Alphabet, symbol: Int)
+  plain(edit self, value: Int, width: Int)
+}
+
+fn put_number<S: Sink>(edit sink: S, alphabet: Alphabet, number: Int) {
+  put_bucketed(edit sink, alphabet, number, bucket => bucket)
+}
+
+fn put_bucketed<S: Sink>(edit sink: S, alphabet: Alphabet, number: Int, symbol: fn(Int) -> Int) {
+  bucket = buckets.of(number)
+  sink.symbol(alphabet, symbol(bucket))
+  sink.plain(number - buckets.start(bucket), buckets.extra_bits(bucket))
+}
+
+// `level` is always that of the scene that's being written.
+fn put_source<S: Sink>(edit sink: S, source: Source, is_whole: Bool, level: Int) {
+  levels: Alphabet = if is_whole { :whole_level } else { :part_level }
+  below = level - source.level
+  side = Int(below < source.level)
+  put_bucketed(edit sink, levels, min(below, source.level), bucket => 2 * bucket + side)
+  put_number(edit sink, if is_whole { :whole_entry } else { :part_entry }, source.entry)
+}
+
+fn put_part_token<S: Sink>(edit sink: S, length: Int) {
+  put_bucketed(edit sink, :token, length, bucket => layout.first_part_token + bucket)
+}
+
+fn put_reference<S: Sink>(edit sink: S, reference: Reference, level: Int) {
+  is_whole = reference.is_whole()
+  if is_whole {
+    sink.symbol(:token, layout.whole_token)
+  } else {
+    put_part_token(edit sink, reference.length)
+  }
+
+  put_source(edit sink, reference.source, is_whole, level)
+  sink.plain(reference.offset, layout.offset_bits(reference.source.size, reference.length))
+}
+
+fn put_entry<S: Sink>(edit sink: S, sizes: Alphabet, entry: Entry, level: Int) {
+  put_number(edit sink, sizes, entry.bytes.size)
+  var at = 0
+  for reference in entry.references {
+    for byte in entry.bytes[at..reference.at] { sink.symbol(:token, byte) }
+    put_reference(edit sink, reference, level)
+    at = reference.end()
+  }
+
+  for byte in entry.bytes[at..] { sink.symbol(:token, byte) }
+}
+
+fn put_block<S: Sink>(edit sink: S, scene: Int, choices: [Int], block: Block, tree: Tree) {
+  if scene != 0 {
+    put_number(edit sink, :parent, Int(leb128.zigzag(tree.parents[scene] - scene)))
+  }
+
+  sink.plain(Int(block.is_kept), 1)
+  put_number(edit sink, :choice_count, choices.size)
+  for choice in choices {
+    put_number(edit sink, :choice, Int(leb128.zigzag(choice - scene)))
+  }
+
+  put_number(edit sink, :phrase_count, block.preface().size)
+  for phrase in block.preface() {
+    put_entry(edit sink, :phrase_size, phrase, tree.levels[scene])
+  }
+
+  put_entry(edit sink, :text_size, block.text(), tree.levels[scene])
+}
+
+fn put_names<S: Sink>(edit sink: S, scenes: [Scene]) {
+  for number, scene in scenes {
+    name = scene.name.bytes
+    shared = if number == 0 { 0 } else { name.common_prefix(scenes[number - 1].name).size }
+    put_number(edit sink, :name_size, shared)
+    put_number(edit sink, :name_size, name.size - shared)
+    for byte in name[shared..] { sink.symbol(:name_byte, byte) }
+  }
+}
+
+// How often each symbol of each alphabet occurs.
+pub type Census { counts: List<List<Int>> }
+
+Census is Sink {
+  fn symbol(edit self, alphabet: Alphabet, symbol: Int) { @counts[Int(alphabet)][symbol] += 1 }
+  fn plain(edit self, _value: Int, _width: Int) {}
+}
+
+pub fn Census.of(scenes: [Scene], blocks: [Block], tree: Tree) -> Census {
+  var census = Census { counts: Alphabet.all.map(each => List.filled(each.symbol_count, 0)) }
+  for scene, block in blocks {
+    put_block(edit census, scene, scenes[scene].choices, block, tree)
+  }
+
+  put_names(edit census, scenes)
+  census
+}
+
+// A code for each alphabet.
+pub type Codebook { codes: List<Code> }
+
+// The codes that suit just the symbols that were counted.
+pub fn Census.exact_codes(self) -> Codebook {
+  Codebook { codes: @counts.map(counts => Code.fit(counts)) }
+}
+
+type Meter { codebook: read Codebook, total: Int = 0 }
+
+Meter is Sink {
+  fn symbol(edit self, alphabet: Alphabet, symbol: Int) {
+    @total += @codebook.codes[Int(alphabet)].lengths[symbol]
+  }
+
+  fn plain(edit self, _value: Int, width: Int) { @total += width }
+}
+
+type Output { codebook: read Codebook, out: bits.Writer }
+
+Output is Sink {
+  fn symbol(edit self, alphabet: Alphabet, symbol: Int) {
+    code = @codebook.codes[Int(alphabet)]
+    if code.lengths[symbol] == 0 { panic("the codebook has no word for a symbol") }
+    @out.put(code.words[symbol], code.lengths[symbol])
+  }
+
+  fn plain(edit self, value: Int, width: Int) {
+    if width > 32 { @out.put(value >> 32, width - 32) }
+    @out.put(value, min(width, 32))
+  }
+}
+
+pub fn write(scenes: [Scene], blocks: [Block], tree: Tree) -> List<u8> {
+  write_with(Census.of(scenes, blocks, tree).exact_codes(), scenes, blocks, tree)
+}
+
+pub fn write_with(codebook: Codebook, scenes: [Scene], blocks: [Block], tree: Tree) -> List<u8> {
+  var meter = Meter { codebook }, index: List<Int> = [0]
+  for scene, block in blocks {
+    put_block(edit meter, scene, scenes[scene].choices, block, tree)
+    index.push(meter.total)
+  }
+
+  index_width = u64(meter.total).bit_width()
+  var header = List.filled(layout.header_size, u8(0))
+  header[..layout.magic.size].copy_from(layout.magic)
+  header.store_le32(layout.scene_count_at, u32(scenes.size))
+  header.store_le32(layout.memory_at, u32(plan.peak_memory(blocks, tree)))
+  header[layout.index_width_at] = u8(index_width)
+
+  var output = Output { codebook, out: bits.Writer.append_to(header) }
+  for code in codebook.codes { code.write(edit output.out) }
+  for offset in index { output.plain(offset, index_width) }
+  for scene, block in blocks {
+    put_block(edit output, scene, scenes[scene].choices, block, tree)
+  }
+
+  put_names(edit output, scenes)
+
+  var file = (take output.out).finish()
+  seal(edit file)
+  file
+}
+
+pub fn seal(edit file: [u8]) {
+  file.store_le32(layout.checksum_at, crc.crc32(0, file[layout.scene_count_at..]))
+}
