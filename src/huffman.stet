@@ -91,16 +91,15 @@ pub fn Decoder.read(edit input: bits.Reader, symbol_count: Int) -> Decoder {
 
   if lengths.size > symbol_count { fail BadCode {} }
 
-  var counts = [u16(0); max_length + 1], symbols = List<u16>(), free_words = 1
+  var counts = [u16(0); max_length + 1], symbols = List<u16>()
+  var free_words = 1 << max_length  // A short word uses up all the longest ones that start with it.
   for length in 1..=max_length {
     for symbol, own_length in lengths {
-      if own_length == length {
-        counts[length] += 1
-        symbols.push(u16(symbol))
-      }
+      if own_length == length { symbols.push(u16(symbol)) }
     }
 
-    free_words = 2 * free_words - counts[length]
+    counts[length] = u16(lengths.count(own_length => own_length == length))
+    free_words -= counts[length] * (1 << (max_length - length))
     if free_words < 0 { fail BadCode {} }
   }
 

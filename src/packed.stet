@@ -1,0 +1,122 @@
+// Reads a packed script in place. Only its code tables are unpacked.
+import crc
+import leb128
+import cursor/bits
+import ./buckets
+import ./huffman { Decoder }
+import ./layout { Alphabet }
+
+pub type Damaged = not_packed | checksum | header | scene(Int) | names
+
+pub Damaged is Shown {
+  fn text(self) -> Text {
+    match self {
+      :not_packed => "this isn't a packed script"
+      :checksum => "the packed script is damaged: its checksum is wrong"
+      :header => "the packed script is damaged: its header is wrong"
+      :scene(number) => "the packed script is damaged at scene {number + 1}"
+      :names => "the packed script is damaged: its names can't be read"
+    }
+  }
+}
+
+// A field has a value that the format doesn't allow there.
+pub data BadField {}
+
+pub type Packed {
+  pub readonly scene_count: Int,
+  pub readonly memory: Int,  // The most bytes that any route needs.
+  decoders: List<Decoder>,
+  index_width: Int,
+  index: bits.Reader,
+  blocks: bits.Reader,
+}
+
+pub fn open(file: [u8]) -> Packed fails Damaged {
+  claim never panics
+
+  if file.size < layout.header_size or not file.starts_with(layout.magic) { fail :not_packed }
+  if file.load_le32(layout.checksum_at) != crc.crc32(0, file[layout.scene_count_at..]) {
+    fail :checksum
+  }
+
+  scene_count = Int(file.load_le32(layout.scene_count_at))
+  index_width = Int(file[layout.index_width_at])
+  if scene_count == 0 or not (1 <= index_width <= 57) { fail :header }
+
+  var input = bits.reader(file[layout.header_size..])
+  decoders = Alphabet.all.map(each => Decoder.read(edit input, each.symbol_count)) catch _ {
+    fail :header
+  }
+
+  var blocks = copy input
+  blocks.skip((scene_count + 1) * index_width) catch _ { fail :header }
+  memory = Int(file.load_le32(layout.memory_at))
+  Packed { scene_count, memory, decoders, index_width, index: input, blocks }
+}
+
+// A reader at a scene's block. The names follow the last one.
+pub fn Packed.seek(self, scene: Int) -> bits.Reader {
+  require 0 <= scene <= @scene_count
+
+  var index = copy @index, input = copy @blocks
+  index.skip(scene * @index_width)
+  input.skip(index.unsigned(@index_width))
+  input
+}
+
+pub fn Packed.symbol(self, edit input: bits.Reader, alphabet: Alphabet) -> Int {
+  @decoders[Int(alphabet)].next(edit input)
+}
+
+pub fn Packed.number(self, edit input: bits.Reader, alphabet: Alphabet) -> Int {
+  number_in_bucket(edit input, @symbol(edit input, alphabet))
+}
+
+pub fn number_in_bucket(edit input: bits.Reader, bucket: Int) -> Int {
+  buckets.start(bucket) + input.unsigned(buckets.extra_bits(bucket))
+}
+
+// The start is its own parent.
+pub data Links { parent: Int, is_kept: Bool }
+
+// Reads the part of a block that comes before its phrases, and passes each choice to `visit`.
+pub fn Packed.read_links(self, edit input: bits.Reader, scene: Int, visit: fn(Int)) -> Links {
+  parent = if scene == 0 { 0 } else { @read_link(edit input, :parent, scene) }
+  is_kept = input.unsigned(1) == 1
+  for _ in 0..@number(edit input, :choice_count) { visit(@read_link(edit input, :choice, scene)) }
+  Links { parent, is_kept }
+}
+
+fn Packed.read_link(self, edit input: bits.Reader, alphabet: Alphabet, from: Int) -> Int {
+  to = from + leb128.from_zigzag(u64(@number(edit input, alphabet)))
+  if not (0 <= to < @scene_count) { fail BadField {} }
+  to
+}
+
+pub fn Packed.links(self, scene: Int, visit: fn(Int)) -> Links fails Damaged {
+  {
+    var input = @seek(scene)
+    @read_links(edit input, scene, visit)
+  } catch _ {
+    fail :scene(scene)
+  }
+}
+
+pub fn Packed.names(self) -> List<Text> fails Damaged {
+  var names = List<Text>(), name = List<u8>()
+  {
+    var input = @seek(@scene_count)
+    for _ in 0..@scene_count {
+      shared = @number(edit input, :name_size)
+      if shared > name.size { fail BadField {} }
+      name.truncate(shared)
+      for _ in 0..@number(edit input, :name_size) { name.push(u8(@symbol(edit input, :name_byte))) }
+      names.push(name.utf8() else fail BadField {})
+    }
+  } catch _ {
+    fail :names
+  }
+
+  names
+}
