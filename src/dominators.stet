@@ -6,7 +6,7 @@
 import graph
 import ./script { Scene }
 
-pub data Unreachable { name: Text }
+pub data Unreachable { scene: Int, name: Text }
 
 pub Unreachable is Shown {
   fn text(self) -> Text { "no route reaches the scene {@name}" }
@@ -59,7 +59,9 @@ pub fn find(scenes: [Scene]) -> Tree {
   }
 
   choices = graph.Graph.of(scenes, (edges, scene) => edges.add_all(scene.choices))
-  if choices.reached([0]).find(false) is some(lost) { fail Unreachable { name: scenes[lost].name } }
+  if choices.reached([0]).find(false) is some(lost) {
+    fail Unreachable { scene: lost, name: scenes[lost].name }
+  }
 
   tree = lay_out(choices.dominators(0).tree)
   if not tree.fits(scenes) { panic("a scene's supposed dominator can be skipped") }

@@ -13,7 +13,7 @@ test "a loop that can be entered at two scenes is dominated by neither" {
 }
 
 test "a scene that no route reaches is refused" {
-  expect find(story("== a\n== b -> a")) fails Unreachable { name: "b" }
+  expect find(story("== a\n== b -> a")) fails Unreachable { scene: 1, name: "b" }
 }
 
 test "the check refuses a tree with a scene that can be skipped" {

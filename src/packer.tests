@@ -1,0 +1,40 @@
+import random
+import ./packed
+import ./player { Player }
+import ./stories { random_story }
+
+// Wanders through the story, and starts again at each ending.
+fn expect_exact_on_random_routes(scenes: [Scene], packing: Packing, seed: Int) {
+  story = packed.open(packing.file)
+  var player = Player.start(story), rng = random.new(seed), at = 0
+  for _ in 0..200 {
+    expect player.scene() == at and player.text() == scenes[at].text
+    expect player.memory_used() <= packing.memory
+    if at == packing.fullest_scene { expect player.memory_used() == packing.memory }
+    if scenes[at].choices.is_empty() {
+      player.enter(0)
+      at = 0
+    } else {
+      choice = rng.below(scenes[at].choices.size)
+      expect player.choose(choice)
+      at = scenes[at].choices[choice]
+    }
+  }
+}
+
+type SceneCount = Int where 1 <= it <= 24
+
+test "every scene is exact by any route" (seed: Int, count: SceneCount) {
+  scenes = random_story(seed, count)
+  expect_exact_on_random_routes(scenes, pack(scenes), seed)
+}
+
+test "any bytes can be a scene's text" (first: List<u8>, second: List<u8>) {
+  scenes = [
+    Scene { name: "a", choices: [1, 2], text: first },
+    Scene { name: "b", choices: [0], text: second + first },
+    Scene { name: "c", choices: [2, 1], text: second + second },
+  ]
+
+  expect_exact_on_random_routes(scenes, pack(scenes), 0)
+}

@@ -1,0 +1,43 @@
+import ./layout
+import ./plan
+import ./writer
+
+fn plain_file(scenes: [Scene]) -> List<u8> {
+  writer.write(scenes, plan.plain_blocks(scenes), dominators.find(scenes))
+}
+
+test "the check refuses other text, other choices and too much memory" {
+  scenes = script.parse("== a -> b\none\n== b\ntwo")
+  file = plain_file(scenes)
+  expect is_faithful(file, scenes, 35)
+  expect not is_faithful(file, scenes, 34)
+  expect not is_faithful(file, script.parse("== a -> b\none\n== b\ntwo\n"), 99)
+  expect not is_faithful(file, script.parse("== a -> b a\none\n== b\ntwo"), 99)
+  expect not is_faithful(file[..file.size - 1], scenes, 99)
+}
+
+test "a file whose scene leans on one that can be skipped is refused" {
+  line = script.parse("== a -> b\n== b -> c\n== c")
+  shortcut = script.parse("== a -> b c\n== b -> c\n== c")
+  expect unpack(
+    writer.write(shortcut, plan.plain_blocks(line), dominators.find(line))
+  ) fails :scene(2)
+}
+
+test "a file that overstates its memory is refused" {
+  var file = plain_file(script.parse("== a\ntext"))
+  file[layout.memory_at] += 1
+  writer.seal(edit file)
+  expect unpack(file) fails :header
+}
+
+test "damage that has a valid checksum doesn't crash it" {
+  file = plain_file(script.parse("== a -> b c\none\n== b -> c a\ntwo\n== c\nthree"))
+  for bit in 8 * layout.index_width_at..8 * file.size {
+    var damaged = copy file
+    damaged[bit / 8] ^= u8(1) << (bit % 8)
+    writer.seal(edit damaged)
+    unpacked = unpack(damaged) catch _ { continue }
+    expect unpacked.scenes.size == 3
+  }
+}
