@@ -1,9 +1,10 @@
 // Packs a story, and checks the result before anyone else sees it.
 import ./dominators
+import ./matcher
 import ./plan
 import ./script { Scene }
 import ./unpacker { is_faithful }
-import ./writer
+import ./writer { Census }
 
 pub data Packing {
   file: List<u8>,
@@ -17,7 +18,15 @@ pub fn pack(scenes: [Scene]) -> Packing {
   claim if succeeds { is_faithful(result.file, scenes, result.memory) }
 
   tree = dominators.find(scenes)
-  blocks = plan.plain_blocks(scenes)
+  var blocks = plan.plain_blocks(scenes)
+  for edit block in blocks { block.is_kept = true }
+
+  // The first pass has to guess what copies cost, and the second knows.
+  for _ in 0..2 {
+    matcher.find_copies(edit blocks, tree, Census.of(scenes, blocks, tree).trial_codes())
+  }
+
+  plan.release_unused_texts(edit blocks)
   file = writer.write(scenes, blocks, tree)
   needs = plan.memory_needs(blocks, tree)
   fullest_scene = needs.find_max_by(need => need) else panic("a story has a scene")

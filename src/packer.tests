@@ -1,6 +1,7 @@
 import random
 import ./packed
 import ./player { Player }
+import ./script
 import ./stories { random_story }
 
 // Wanders through the story, and starts again at each ending.
@@ -38,3 +39,13 @@ test "any bytes can be a scene's text" (first: List<u8>, second: List<u8>) {
 
   expect_exact_on_random_routes(scenes, pack(scenes), 0)
 }
+
+const speech = "The keeper climbs the stairs each night, and counts the ships that never came.\n"
+
+// What the speech costs in the last scene, when the scene before has it too.
+fn cost_of_repeat(start_choices: Str) -> Int {
+  before = "== start -> {start_choices}\n== middle -> end\n{speech}== end\n"
+  pack(script.parse(before + speech)).file.size - pack(script.parse(before)).file.size
+}
+
+test "a scene copies from its dominator" { expect cost_of_repeat("middle") < 10 }

@@ -13,6 +13,10 @@ pub fn Reference.end(self) -> Int { @at + @length }
 
 pub fn Reference.is_whole(self) -> Bool { @length == @source.size }
 
+pub fn Reference.is_of_another_text(self, own_scene: Int) -> Bool {
+  @source.entry == text_entry and @source.scene != own_scene
+}
+
 // A scene's text or a phrase. Its references are in order, and the bytes between them are written
 // out one by one.
 pub data Entry { bytes: List<u8>, references: List<Reference> = [] }
@@ -29,6 +33,20 @@ pub fn Block.preface(self) -> [Entry] { @entries[text_entry + 1..] }
 // Blocks that copy nothing.
 pub fn plain_blocks(scenes: [Scene]) -> List<Block> {
   scenes.map(scene => Block { entries: [Entry { bytes: scene.text }] })
+}
+
+// Stops keeping each text that no other scene copies from.
+pub fn release_unused_texts(edit blocks: [Block]) {
+  var is_used = List.filled(blocks.size, false)
+  for scene, block in blocks {
+    for entry in block.entries {
+      for reference in entry.references {
+        if reference.is_of_another_text(scene) { is_used[reference.source.scene] = true }
+      }
+    }
+  }
+
+  for scene, edit block in blocks { block.is_kept = is_used[scene] }
 }
 
 // How many bytes the player holds while it shows each scene.

@@ -117,6 +117,32 @@ pub fn Census.exact_codes(self) -> Codebook {
   Codebook { codes: @counts.map(counts => Code.fit(counts)) }
 }
 
+// Codes that have a word for every symbol, for trying out tokens that haven't been used yet. Short
+// copies and nearby sources start with a fair share, or they'd never get their first use.
+pub fn Census.trial_codes(self) -> Codebook {
+  var counts = @counts.map(row => row.map(count => count + 1))
+  edit tokens = counts[Int(Alphabet.token)]
+  share = tokens.sum() / 512
+  for length in 4..16 {
+    tokens[layout.first_part_token + buckets.of(length)] += share
+  }
+
+  for symbol in 0..32 { counts[Int(Alphabet.part_level)][symbol] += 16 }
+  counts[Int(Alphabet.part_entry)][layout.text_entry] += 256
+  Census { counts }.exact_codes()
+}
+
+pub fn Codebook.literal_bits(self, bytes: [u8]) -> Int {
+  lengths = @codes[Int(Alphabet.token)].lengths
+  bytes.sum(byte => Int(lengths[byte]))
+}
+
+pub fn Codebook.reference_bits(self, reference: Reference, level: Int) -> Int {
+  var meter = Meter { codebook: self }
+  put_reference(edit meter, reference, level)
+  meter.total
+}
+
 type Meter { codebook: read Codebook, total: Int = 0 }
 
 Meter is Sink {
