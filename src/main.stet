@@ -19,13 +19,16 @@ type Command =
   | inspect(packed: cli.File)  // list each scene's nearest dominator, memory and preface
 
 data PackOptions {
-  out: cli.File,  // where to write the packed script
+  out: cli.File,                      // where to write the packed script
+  memory: Limit = layout.max_memory,  // the most bytes that the player may need
 }
+
+type Limit = Int where 0 <= it <= layout.max_memory
 
 type Choice = Int where it >= 1, "choices count from 1"
 
 Command is cli.Cli
-PackOptions is cli.Cli { out as "-o --out FILE" }
+PackOptions is cli.Cli { out as "-o --out FILE", memory as "-m --memory BYTES" }
 
 data NoSuchChoice { step: Int, choice: Int }
 
@@ -33,11 +36,11 @@ NoSuchChoice is Shown {
   fn text(self) -> Text { "at step {@step}, the scene has no choice {@choice}" }
 }
 
-fn pack(script_path: Path, out: Path) {
+fn pack(script_path: Path, out: Path, memory_limit: Limit) {
   if io.is_same_file(script_path, out) { fail cli.invalid("storypack", "--out is the script") }
 
   scenes = script.parse(io.read(script_path, max_bytes: layout.max_script_bytes))
-  packing = packer.pack(scenes)
+  packing = packer.pack(scenes, memory_limit)
   io.save_or_print(out, add => add(packing.file))
   io.print_error(report.summary(scenes, packing))
 }
@@ -54,7 +57,7 @@ fn play(file: [u8], choices: [Choice]) {
 
 fn run(command: Command) {
   match command {
-    :pack(source, options) => pack(source.path(), options.out.path())
+    :pack(source, options) => pack(source.path(), options.out.path(), options.memory)
     :play(file, choices) => play(io.read(file.path()), choices)
     :unpack(file) => io.write_stdout(script.render(unpacker.unpack(io.read(file.path())).scenes))
     :inspect(file) => io.write_stdout(report.listing(unpacker.unpack(io.read(file.path()))))

@@ -50,6 +50,16 @@ test "a refused script leaves the earlier output alone" with scenarios {
   })
 }
 
+test "a limit is refused only if it can't be met" with scenarios {
+  with_tool(() => {
+    expect run_command("pack story -o out --memory 40")
+      == refusal(1, "the memory limit is too small: the scene right needs at least 41 bytes")
+    expect read_file_bytes("out") is none
+    expect run_command("pack story -o out --memory 41").exit_code == 0
+    expect run_command("pack story -o out --memory=-1").exit_code == 2
+  })
+}
+
 test "the script is never overwritten" with scenarios {
   with_tool(() => {
     expect run_command("pack story -o ./story").exit_code == 2

@@ -30,6 +30,21 @@ test "every scene is exact by any route" (seed: Int, count: SceneCount) {
   expect_exact_on_random_routes(scenes, pack(scenes), seed)
 }
 
+fn least_memory(scenes: [Scene]) -> Int {
+  _ = pack(scenes, 0) catch LimitTooSmall(refusal) { return refusal.need }
+  panic("no story fits in no memory")
+}
+
+test "any limit is met, down to the least that it names" (seed: Int, count: SceneCount, spare: u8) {
+  scenes = random_story(seed, count)
+  least = least_memory(scenes)
+  expect pack(scenes, least - 1) fails LimitTooSmall { .. }
+
+  packing = pack(scenes, least + spare)
+  expect least <= packing.memory <= least + spare
+  expect_exact_on_random_routes(scenes, packing, seed)
+}
+
 test "any bytes can be a scene's text" (first: List<u8>, second: List<u8>) {
   scenes = [
     Scene { name: "a", choices: [1, 2], text: first },

@@ -62,6 +62,11 @@ pub fn memory_needs(blocks: [Block], tree: Tree) -> List<Int> {
   needs
 }
 
-pub fn peak_memory(blocks: [Block], tree: Tree) -> Int {
-  memory_needs(blocks, tree).max() else panic("a story has a scene")
+// A scene that needs the most memory, and how much that is.
+pub fn fullest_scene(blocks: [Block], tree: Tree) -> (Int, Int) {
+  needs = memory_needs(blocks, tree)
+  scene = needs.find_max_by(need => need) else panic("a story has a scene")
+  (scene, needs[scene])
 }
+
+pub fn peak_memory(blocks: [Block], tree: Tree) -> Int { fullest_scene(blocks, tree).1 }

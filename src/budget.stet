@@ -1,0 +1,80 @@
+// Shares out the player's memory. Bytes that a scene holds are needed at every scene that it
+// dominates, and those are one range of the tree's order.
+import ./dominators { Tree }
+import ./plan { Block }
+import ./writer { Codebook }
+
+// A segment tree over the scenes' needs. Node 1 covers them all, and node n has the halves 2n and
+// 2n + 1. `added` is what was added to all of a node's range, and `peaks` includes that.
+pub type Budget { limit: Int, leaf_count: Int, peaks: List<Int>, added: List<Int> }
+
+pub fn Budget.new(blocks: [Block], tree: Tree, limit: Int) -> Budget {
+  needs = plan.memory_needs(blocks, tree)
+  leaf_count = 1 << u64(needs.size).bit_width()
+  var peaks = List.filled(2 * leaf_count, 0)
+  for position, scene in tree.order { peaks[leaf_count + position] = needs[scene] }
+  for node in reverse 1..leaf_count { peaks[node] = max(peaks[2 * node], peaks[2 * node + 1]) }
+  Budget { limit, leaf_count, peaks, added: List.filled(2 * leaf_count, 0) }
+}
+
+// Takes these bytes at each scene from `start` to `end` in the tree's order, if they all have room.
+pub fn Budget.spend(edit self, start: Int, end: Int, bytes: Int) -> Bool {
+  require start < end
+
+  if @peak(1, 0, @leaf_count, start, end) + bytes > @limit { return false }
+  @add(1, 0, @leaf_count, start, end, bytes)
+  true
+}
+
+// The node covers `low..high`, which overlaps `start..end`.
+fn Budget.peak(self, node: Int, low: Int, high: Int, start: Int, end: Int) -> Int {
+  if start <= low and high <= end { return @peaks[node] }
+  middle = (low + high) / 2
+  left = if start < middle { @peak(2 * node, low, middle, start, end) } else { 0 }
+  right = if middle < end { @peak(2 * node + 1, middle, high, start, end) } else { 0 }
+  @added[node] + max(left, right)
+}
+
+fn Budget.add(edit self, node: Int, low: Int, high: Int, start: Int, end: Int, bytes: Int) {
+  if start <= low and high <= end {
+    @added[node] += bytes
+    @peaks[node] += bytes
+    return
+  }
+
+  middle = (low + high) / 2
+  if start < middle { @add(2 * node, low, middle, start, end, bytes) }
+  if middle < end { @add(2 * node + 1, middle, high, start, end, bytes) }
+  @peaks[node] = @added[node] + max(@peaks[2 * node], @peaks[2 * node + 1])
+}
+
+// How many bits each scene's text saves the other scenes in these blocks.
+pub fn text_savings(blocks: [Block], tree: Tree, codebook: Codebook) -> List<Int> {
+  var savings = List.filled(blocks.size, 0)
+  for scene, block in blocks {
+    text = block.text()
+    for reference in text.references {
+      if reference.is_of_another_text(scene) {
+        savings[reference.source.scene] += codebook.literal_bits(
+          text.bytes[reference.at..reference.end()]
+        ) - codebook.reference_bits(reference, tree.levels[scene])
+      }
+    }
+  }
+
+  savings
+}
+
+// Keeps the texts that save the most for their size, as far as the limit allows.
+pub fn keep_best_texts(edit blocks: [Block], tree: Tree, savings: [Int], limit: Int) {
+  require not blocks.any(block => block.is_kept)
+
+  var budget = Budget.new(blocks, tree, limit)
+  var useful = tree.order.filter(scene => savings[scene] > 0)
+  useful.sort_by(scene => -F64(savings[scene]) / F64(blocks[scene].text().bytes.size))
+  for scene in useful {
+    // A scene needs its own text whether or not it's kept.
+    size = blocks[scene].text().bytes.size
+    blocks[scene].is_kept = budget.spend(tree.positions[scene] + 1, tree.ends[scene], size)
+  }
+}
