@@ -1,0 +1,48 @@
+// Each repeat's text, and how often it occurs.
+fn phrases(texts: [List<u8>]) -> List<(List<u8>, Int)> {
+  repeats = find(texts.map(text => Scene { name: "", text }))
+  repeats.all
+    .map(repeat => {
+      occurrences = repeats.positions(repeat).map(position => {
+        scene = repeats.scene_at[position]
+        copy texts[scene][position - repeats.starts[scene]..][..repeat.size]
+      })
+
+      expect occurrences.all(occurrence => occurrence == occurrences[0])
+      (occurrences[0], occurrences.size)
+    })
+    .sorted()
+}
+
+fn count_in(texts: [List<u8>], phrase: [u8]) -> Int {
+  var count = 0
+  for text in texts {
+    for at in 0..text.size { count += Int(text[at..].starts_with(phrase)) }
+  }
+
+  count
+}
+
+test "a phrase is found at its full size, and stops at the end of a scene" {
+  expect phrases(["a cold sea".bytes, "!".bytes, "the cold sea".bytes, "!cold".bytes])
+    == [(" cold sea".bytes, 2), ("cold".bytes, 3)]
+}
+
+test "it finds just what a plain search does" (first: List<Bool>, second: List<Bool>) {
+  texts = [first, second, second + first].map(bits => bits.last_items(16).map(bit => u8(bit)))
+  var expected = List<(List<u8>, Int)>()
+  for text in texts {
+    for start in 0..text.size {
+      for end in start + 4..=text.size {
+        phrase = copy text[start..end]
+        count = count_in(texts, phrase)
+        longer = [phrase + [0], phrase + [1], [0] + phrase, [1] + phrase]
+        if count > 1 and longer.all(other => count_in(texts, other) < count) {
+          expected.push_unique((phrase, count))
+        }
+      }
+    }
+  }
+
+  expect phrases(texts) == expected.sorted()
+}
