@@ -13,6 +13,12 @@ pub fn Reference.end(self) -> Int { @at + @length }
 
 pub fn Reference.is_whole(self) -> Bool { @length == @source.size }
 
+// The part of the copy that writes bytes from `start` to `end`.
+pub fn Reference.within(self, start: Int, end: Int) -> Reference {
+  at = max(@at, start)
+  Reference { at, length: min(@end(), end) - at, source: @source, offset: @offset + at - @at }
+}
+
 pub fn Reference.is_of_another_text(self, own_scene: Int) -> Bool {
   @source.entry == text_entry and @source.scene != own_scene
 }
@@ -26,7 +32,7 @@ pub data Block {
   is_kept: Bool = false,  // Whether the scenes that this one dominates can copy from its text.
 }
 
-pub fn Block.text(self) -> read Entry { @entries[text_entry] }
+pub fn Block.text(self) -> edit Entry { @entries[text_entry] }
 
 pub fn Block.preface(self) -> [Entry] { @entries[text_entry + 1..] }
 

@@ -143,6 +143,25 @@ pub fn Codebook.reference_bits(self, reference: Reference, level: Int) -> Int {
   meter.total
 }
 
+// What a reference in this text costs, or none if its plain bytes would cost less.
+pub fn Codebook.bits_if_it_pays(self, reference: Reference, text: [u8], level: Int) -> Int? {
+  bits = @reference_bits(reference, level)
+
+  // Each byte costs a bit or more, so a long copy's bytes needn't all be added up.
+  if @literal_bits(text[reference.at..reference.end()].first_items(bits)) < bits { return none }
+  bits
+}
+
+// What all of the blocks cost.
+pub fn Codebook.block_bits(self, scenes: [Scene], blocks: [Block], tree: Tree) -> Int {
+  var meter = Meter { codebook: self }
+  for scene, block in blocks {
+    put_block(edit meter, scene, scenes[scene].choices, block, tree)
+  }
+
+  meter.total
+}
+
 type Meter { codebook: read Codebook, total: Int = 0 }
 
 Meter is Sink {

@@ -1,0 +1,114 @@
+// The scenes' tokens, in a form that can price and make a change to a few bytes without looking at
+// the rest of their scene.
+import ./dominators { Tree }
+import ./plan { Block, Reference }
+import ./writer { Codebook }
+
+// Some bytes of a scene's text.
+pub data Spot { scene: Int, start: Int, end: Int }
+
+// What the draft says about a byte that's written out by itself.
+const uncovered = u32.max_value()
+
+data Priced { reference: Reference, bits: Int }
+
+data Page { text: List<u8>, level: Int, covers: List<u32> }
+
+// A page's `covers` has the index in `copies` of the reference that covers each byte.
+pub type Draft { codebook: read Codebook, pages: List<Page>, copies: List<Priced> }
+
+pub fn Draft.of(blocks: [Block], tree: Tree, codebook: Codebook) -> Draft {
+  from codebook
+
+  var draft = Draft { codebook, pages: [], copies: [] }
+  for scene, block in blocks {
+    text = block.text().bytes
+    covers = List.filled(text.size, uncovered)
+    draft.pages.push(Page { text, level: tree.levels[scene], covers })
+    for reference in block.text().references { draft.place(scene, reference) }
+  }
+
+  draft
+}
+
+fn Draft.place(edit self, scene: Int, reference: Reference) {
+  edit page = @pages[scene]
+  page.covers[reference.at..reference.end()].fill(u32(@copies.size))
+  @copies.push(Priced { reference, bits: @codebook.reference_bits(reference, page.level) })
+}
+
+pub fn Draft.bytes(self, spot: Spot) -> [u8] { @pages[spot.scene].text[spot.start..spot.end] }
+
+// The spot, widened so that it cuts through no token.
+pub fn Draft.widened(self, spot: Spot) -> Spot {
+  covers = @pages[spot.scene].covers
+  first = covers[spot.start]
+  last = covers[spot.end - 1]
+  Spot {
+    scene: spot.scene,
+    start: if first == uncovered { spot.start } else { @copies[first].reference.at },
+    end: if last == uncovered { spot.end } else { @copies[last].reference.end() },
+  }
+}
+
+// Passes on the references that write the spot, and returns what the whole spot costs. One that
+// crosses an edge is cut short there, or left out if plain bytes would then be cheaper.
+inline fn Draft.walk(self, spot: Spot, visit: fn(Reference)) -> Int {
+  page = @pages[spot.scene]
+  var bits = 0, at = spot.start
+  while at < spot.end {
+    if page.covers[at] == uncovered {
+      bits += @codebook.literal_bits(page.text[at..at + 1])
+      at += 1
+      continue
+    }
+
+    uncut = @copies[page.covers[at]]
+    reference = uncut.reference.within(at, spot.end)
+    if reference.length == uncut.reference.length {
+      bits += uncut.bits
+      visit(reference)
+    } else if @codebook.bits_if_it_pays(reference, page.text, page.level) is some(cut_bits) {
+      bits += cut_bits
+      visit(reference)
+    } else {
+      bits += @codebook.literal_bits(page.text[at..reference.end()])
+    }
+
+    at = reference.end()
+  }
+
+  bits
+}
+
+pub fn Draft.bits(self, spot: Spot) -> Int {
+  @walk(spot, _ => {})
+}
+
+pub fn Draft.references(self, spot: Spot) -> List<Reference> {
+  var references = List<Reference>()
+  _ = @walk(spot, reference => references.push(reference))
+  references
+}
+
+// How many bits `replace` frees at this spot, before the new reference is paid for.
+pub fn Draft.bits_freed(self, spot: Spot) -> Int {
+  wide = @widened(spot)
+  @bits(wide) - @bits(Spot { ..wide, end: spot.start }) - @bits(Spot { ..wide, start: spot.end })
+}
+
+// Writes some bytes of a scene by this reference, in place of the tokens that are there.
+pub fn Draft.replace(edit self, scene: Int, reference: Reference) {
+  wide = @widened(Spot { scene, start: reference.at, end: reference.end() })
+  before = @references(Spot { ..wide, end: reference.at })
+  after = @references(Spot { ..wide, start: reference.end() })
+  @pages[scene].covers[wide.start..wide.end].fill(uncovered)
+  for remnant in before + after { @place(scene, remnant) }
+  @place(scene, reference)
+}
+
+pub fn Draft.save_to(self, edit blocks: [Block]) {
+  for scene, edit block in blocks {
+    block.text().references = @references(Spot { scene, start: 0, end: @pages[scene].text.size })
+  }
+}
