@@ -132,6 +132,19 @@ pub fn Census.trial_codes(self) -> Codebook {
   Census { counts }.exact_codes()
 }
 
+// The same, with the words for using a phrase made about as cheap as lifting will leave them.
+pub fn Census.lifting_codes(self) -> Codebook {
+  var counts = copy @counts
+  edit tokens = counts[Int(Alphabet.token)]
+  tokens[layout.whole_token] = max(tokens[layout.whole_token], tokens.sum() / 8)
+  for symbol in 0..16 {
+    counts[Int(Alphabet.whole_level)][symbol] += 1024 >> (symbol / 2)
+  }
+
+  for bucket in 1..48 { counts[Int(Alphabet.whole_entry)][bucket] += 16 }
+  Census { counts }.trial_codes()
+}
+
 pub fn Codebook.literal_bits(self, bytes: [u8]) -> Int {
   lengths = @codes[Int(Alphabet.token)].lengths
   bytes.sum(byte => Int(lengths[byte]))
@@ -150,6 +163,19 @@ pub fn Codebook.bits_if_it_pays(self, reference: Reference, text: [u8], level: I
   // Each byte costs a bit or more, so a long copy's bytes needn't all be added up.
   if @literal_bits(text[reference.at..reference.end()].first_items(bits)) < bits { return none }
   bits
+}
+
+// What an entry costs as a phrase, along with its size.
+pub fn Codebook.phrase_bits(self, phrase: Entry, level: Int) -> Int {
+  var meter = Meter { codebook: self }
+  put_entry(edit meter, :phrase_size, phrase, level)
+  meter.total
+}
+
+pub fn Codebook.phrase_count_bits(self, count: Int) -> Int {
+  var meter = Meter { codebook: self }
+  put_number(edit meter, :phrase_count, count)
+  meter.total
 }
 
 // What all of the blocks cost.

@@ -1,0 +1,221 @@
+// Lifts phrases that rival branches share into a preface at their common dominator.
+//
+// Every repeat gets a quick estimate of what it would save, and the most promising is tried first.
+// Trying one prices it exactly, in the codebook's bits, against the tokens as they then stand.
+import parallel
+import ./budget { Budget }
+import ./dominators { Tree }
+import ./draft { Draft, Spot }
+import ./layout { entry_overhead, text_entry }
+import ./plan { Block, Entry, Reference, Source }
+import ./repeats { Repeat, Repeats }
+import ./writer { Codebook }
+
+// A lift has to save a whole byte, so that the file shrinks wherever its padding falls.
+const least_saving = 8
+
+// How many of a repeat's occurrences an estimate looks at.
+const sample_size = 8
+
+// How many occurrences may be priced for each byte of the story. Prose takes one or two, but a very
+// repetitive text has a quadratic number.
+const effort = 32
+
+data Candidate { repeat: Repeat, promise: Int }
+
+fn is_more_promising(one: Candidate, other: Candidate) -> Bool { one.promise > other.promise }
+
+// A phrase, the preface that it would go in, the spots that would use it, and the bits saved.
+data Proposal { source: Source, phrase: Entry, spots: List<Spot>, saving: Int }
+
+// The blocks have the prefaces so far, and the draft has the texts' tokens.
+type Lifter {
+  tree: read Tree,
+  repeats: read Repeats,
+  codebook: read Codebook,
+  blocks: List<Block>,
+  draft: Draft,
+  budget: Budget,
+  effort_left: Int,
+}
+
+pub fn lift(
+  blocks: [Block],
+  tree: Tree,
+  repeats: Repeats,
+  codebook: Codebook,
+  memory_limit: Int,
+) -> List<Block> {
+  var lifter = Lifter.new(blocks, tree, repeats, codebook, memory_limit)
+  var candidates = lifter.candidates()
+  while lifter.lift_next(edit candidates) {}
+  lifter.result()
+}
+
+fn Lifter.new(
+  blocks: [Block],
+  tree: Tree,
+  repeats: Repeats,
+  codebook: Codebook,
+  memory_limit: Int,
+) -> Lifter {
+  Lifter {
+    tree,
+    repeats,
+    codebook,
+    blocks: copy blocks,
+    draft: Draft.of(blocks, tree, codebook),
+    budget: Budget.new(blocks, tree, memory_limit),
+    effort_left: effort * repeats.scene_at.size,
+  }
+}
+
+fn Lifter.result(self) -> List<Block> {
+  var blocks = copy @blocks
+  @draft.save_to(edit blocks)
+  blocks
+}
+
+fn Lifter.candidates(self) -> Heap<Candidate> {
+  var all = parallel.map(@repeats.all, repeat => Candidate { repeat, promise: @estimate(repeat) })
+  all.retain(candidate => candidate.promise > 0)
+  Heap.of(all, is_more_promising)
+}
+
+// Lifts one phrase, or returns false if there are no more to lift.
+fn Lifter.lift_next(edit self, edit candidates: Heap<Candidate>) -> Bool {
+  while @effort_left > 0 and candidates.pop(is_more_promising) is some(candidate) {
+    // Earlier lifts may have taken some of its saving, and then it waits for another turn.
+    repeat = candidate.repeat
+    promise = @estimate(repeat)
+    if promise <= 0 { continue }
+    if promise < candidate.promise * 7 / 8 {
+      candidates.push(Candidate { repeat, promise }, is_more_promising)
+      continue
+    }
+
+    @effort_left -= repeat.count
+    if @propose(repeat) is some(proposal) and @accept(proposal) { return true }
+  }
+
+  false
+}
+
+fn Lifter.spot(self, repeat: Repeat, position: Int) -> Spot {
+  scene = Int(@repeats.scene_at[position])
+  start = position - @repeats.starts[scene]
+  Spot { scene, start, end: start + repeat.size }
+}
+
+// Guesses at the bits that a lift would save, from a few evenly spaced occurrences.
+fn Lifter.estimate(self, repeat: Repeat) -> Int {
+  positions = @repeats.positions(repeat)
+  count = min(positions.size, sample_size)
+  var samples = [Spot { scene: 0, start: 0, end: 0 }; sample_size]
+  for i in 0..count {
+    samples[i] = @spot(repeat, positions[i * positions.size / count])
+  }
+
+  source = @source_for(samples[..count])
+  var saved = 0, phrase_bits = Int.max_value()
+  for spot in samples[..count] {
+    saved += max(@saving_at(spot, source), 0)
+    phrase_bits = min(phrase_bits, @draft.bits(spot))
+  }
+
+  saved * positions.size / count - phrase_bits - least_saving
+}
+
+// The entry that a phrase for these spots would be: the next one at their common dominator.
+fn Lifter.source_for(self, spots: [Spot]) -> Source {
+  var scene = spots[0].scene
+  for spot in spots { scene = @tree.common_dominator(scene, spot.scene) }
+  entry = @blocks[scene].entries.size
+  Source { scene, level: @tree.levels[scene], entry, size: spots[0].end - spots[0].start }
+}
+
+fn use_at(spot: Spot, source: Source) -> Reference {
+  Reference { at: spot.start, length: source.size, source }
+}
+
+fn Lifter.saving_at(self, spot: Spot, source: Source) -> Int {
+  @draft.bits_freed(spot) - @codebook.reference_bits(use_at(spot, source), @tree.levels[spot.scene])
+}
+
+fn Lifter.propose(self, repeat: Repeat) -> Proposal? {
+  var spots = @repeats.positions(repeat).sorted().map(position => @spot(repeat, position))
+  var source = @source_for(spots)
+
+  // Leaving out the spots that wouldn't gain can bring the common dominator nearer, which changes
+  // what the others pay.
+  loop {
+    (gainers, saved) = @gainers(spots, source)
+    if not @has_rivals(gainers) { return none }
+    spots = gainers
+    nearest = @source_for(spots)
+    if nearest == source { return @priced(source, spots, saved) }
+    source = nearest
+  }
+}
+
+// The spots that would gain by using the source, and their total gain. No two of them touch the
+// same token, so each one's gain is the same after the others have been replaced.
+fn Lifter.gainers(self, spots: [Spot], source: Source) -> (List<Spot>, Int) {
+  var gainers = List<Spot>(), saved = 0
+  for spot in spots {
+    if gainers.last() is some(last) and last.scene == spot.scene {
+      if @draft.widened(spot).start < @draft.widened(last).end { continue }
+    }
+
+    saving = @saving_at(spot, source)
+    if saving > 0 {
+      gainers.push(spot)
+      saved += saving
+    }
+  }
+
+  (gainers, saved)
+}
+
+// Whether two of the spots are in scenes of which neither dominates the other.
+fn Lifter.has_rivals(self, spots: [Spot]) -> Bool {
+  deepest = spots.max_by(spot => @tree.levels[spot.scene]) else return false
+  spots.any(spot => not @tree.dominates(spot.scene, deepest.scene))
+}
+
+fn Lifter.priced(self, source: Source, take spots: List<Spot>, saved: Int) -> Proposal {
+  wordings = spots.first_items(3).map(spot => @phrase_from(spot, source))
+  phrase = wordings.min_by(wording => @codebook.phrase_bits(wording, source.level))
+    else panic("a proposal has spots")
+  cost = @codebook.phrase_bits(phrase, source.level)
+    + @codebook.phrase_count_bits(source.entry)
+    - @codebook.phrase_count_bits(source.entry - 1)
+  Proposal { source, phrase, spots, saving: saved - cost }
+}
+
+// Writes a phrase as one of its spots is written, less any copies that the preface couldn't reach.
+fn Lifter.phrase_from(self, spot: Spot, home: Source) -> Entry {
+  var phrase = Entry { bytes: copy @draft.bytes(spot) }
+  for found in @draft.references(spot) {
+    reference = Reference { ..found, at: found.at - spot.start }
+    is_earlier = found.source.level < home.level
+      or (found.source.level == home.level and found.source.entry != text_entry)
+    if is_earlier and @codebook.bits_if_it_pays(reference, phrase.bytes, home.level) is not none {
+      phrase.references.push(reference)
+    }
+  }
+
+  phrase
+}
+
+// Lifts a phrase only if the total shrinks and the memory limit still holds.
+fn Lifter.accept(edit self, take proposal: Proposal) -> Bool {
+  home = proposal.source.scene
+  if proposal.saving < least_saving { return false }
+  memory = entry_overhead + proposal.source.size
+  if not @budget.spend(@tree.positions[home], @tree.ends[home], memory) { return false }
+
+  for spot in proposal.spots { @draft.replace(spot.scene, use_at(spot, proposal.source)) }
+  @blocks[home].entries.push(take proposal.phrase)
+  true
+}
