@@ -2,7 +2,6 @@ import random
 import ./dominators
 import ./matcher
 import ./plan { Source }
-import ./script { Scene }
 import ./stories { random_story }
 import ./unpacker
 import ./writer { Census }

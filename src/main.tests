@@ -23,6 +23,7 @@ test "a story is packed, played, unpacked and inspected" with scenarios {
     expect packing == CommandResult {
       stderr: "story   3 scenes, 22 bytes of text\n"
         + "packed  {size} bytes\n"
+        + "lifted  0 phrases, saving 0 bytes\n"
         + "memory  41 bytes at most, on reaching right\n",
     }
 
@@ -35,6 +36,17 @@ test "a story is packed, played, unpacked and inspected" with scenarios {
       "left   fork           40",
       "right  fork           41",
     ]
+  })
+}
+
+test "a preface is listed by inspect, and hidden from the player" with scenarios {
+  with_tool(() => {
+    speech = "A keeper counts the ships that never came home from the winter sea.\n"
+    write_file("rivals", "== fork -> a b\nFog.\n== a\n1{speech}== b\n2{speech}")
+    expect run_command("pack rivals -o out").stderr.contains("lifted  1 phrase, saving ")
+    expect run_command("inspect out").stdout.lines()[1]
+      == "fork   -              93  \"{speech.trim()}\\n\""
+    expect run_command("play out 2").stdout == "Fog.\n2{speech}"
   })
 }
 

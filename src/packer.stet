@@ -2,16 +2,22 @@
 import ./budget
 import ./dominators { Tree }
 import ./layout
+import ./lifter
 import ./matcher
 import ./plan { Block }
+import ./repeats { Repeats }
 import ./script { Scene }
 import ./unpacker { is_faithful }
 import ./writer { Census }
+
+const lifting_rounds = 2
 
 pub data Packing {
   file: List<u8>,
   memory: Int,         // The most that any route needs.
   fullest_scene: Int,  // A scene at which it's needed.
+  phrase_count: Int,
+  unlifted_size: Int,  // How large the file would be with no prefaces.
 }
 
 // Even with nothing kept and nothing lifted, this scene needs more than the limit.
@@ -29,25 +35,38 @@ pub fn pack(scenes: [Scene], memory_limit: Int = layout.max_memory) -> Packing {
   claim if succeeds { is_faithful(result.file, scenes, result.memory) }
   claim if succeeds { result.memory <= memory_limit }
 
+  // Prefaces never make the file larger.
+  claim if succeeds { result.file.size <= result.unlifted_size }
+
   tree = dominators.find(scenes)
   (neediest, least_memory) = plan.fullest_scene(plan.plain_blocks(scenes), tree)
   if least_memory > memory_limit {
     fail LimitTooSmall { name: scenes[neediest].name, need: least_memory }
   }
 
-  job = Job { scenes, tree }
-  blocks = job.fit_texts(job.copy_from_every_dominator(), memory_limit)
-  file = writer.write(scenes, blocks, tree)
+  found = repeats.find(scenes)
+  job = Job { scenes, tree, repeats: found, memory_limit }
+  unlifted = job.written(job.fit_texts(job.copy_from_every_dominator(), memory_limit))
+  Version { blocks, file } = job.lift(unlifted)
   (fullest_scene, memory) = plan.fullest_scene(blocks, tree)
   if memory > memory_limit { panic("the packed script is over the memory limit") }
   if not is_faithful(file, scenes, memory) {
     panic("the packed script doesn't unpack as it should")
   }
 
-  Packing { file, memory, fullest_scene }
+  phrase_count = blocks.sum(block => block.preface().size)
+  Packing { file, memory, fullest_scene, phrase_count, unlifted_size: unlifted.file.size }
 }
 
-type Job { scenes: [Scene], tree: read Tree }
+type Job { scenes: [Scene], tree: read Tree, repeats: read Repeats, memory_limit: Int }
+
+// One way to pack the story.
+data Version { blocks: List<Block>, file: List<u8> }
+
+fn Job.written(self, take blocks: List<Block>) -> Version {
+  file = writer.write(@scenes, blocks, @tree)
+  Version { blocks, file }
+}
 
 fn Job.census(self, blocks: [Block]) -> Census { Census.of(@scenes, blocks, @tree) }
 
@@ -76,4 +95,22 @@ fn Job.fit_texts(self, unlimited: [Block], limit: Int) -> List<Block> {
   budget.keep_best_texts(edit blocks, @tree, savings, limit)
   @match_afresh(edit blocks)
   blocks
+}
+
+// The lifter prices phrases with codes that were chosen beforehand. A round is only kept if the
+// real file, with codes and tables of its own, is smaller too.
+fn Job.lift(self, take start: Version) -> Version {
+  claim result.file.size <= (old start).file.size
+
+  var best = start
+  for _ in 0..lifting_rounds {
+    codebook = @census(best.blocks).lifting_codes()
+    var blocks = lifter.lift(best.blocks, @tree, @repeats, codebook, @memory_limit)
+    plan.release_unused_texts(edit blocks)
+    next = @written(blocks)
+    if next.file.size >= best.file.size { break }
+    best = next
+  }
+
+  best
 }

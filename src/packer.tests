@@ -64,3 +64,9 @@ fn cost_of_repeat(start_choices: Str) -> Int {
 }
 
 test "a scene copies from its dominator" { expect cost_of_repeat("middle") < 10 }
+
+test "there are prefaces only if they make the file smaller" (seed: Int, count: SceneCount) {
+  packing = pack(random_story(seed, count))
+  expect packing.file.size <= packing.unlifted_size
+  expect (packing.phrase_count > 0) == (packing.file.size < packing.unlifted_size)
+}

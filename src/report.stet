@@ -6,9 +6,11 @@ import ./unpacker { Unpacked }
 
 pub fn summary(scenes: [Scene], packing: Packing) -> Text {
   text_size = scenes.sum(scene => scene.text.size)
+  phrases = packing.phrase_count.with_noun("phrase", "phrases")
   [
     "story   {scenes.size.with_noun("scene", "scenes")}, {bytes(text_size)} of text",
     "packed  {bytes(packing.file.size)}",
+    "lifted  {phrases}, saving {bytes(packing.unlifted_size - packing.file.size)}",
     "memory  {bytes(packing.memory)} at most, on reaching {scenes[packing.fullest_scene].name}",
   ].join("\n")
 }
