@@ -14,8 +14,10 @@ const shortest_copy = 4
 // A copy this long is taken at once, which keeps repetitive text from taking quadratic time.
 const long_copy = 96
 
-// The short key finds nearby copies, and the long one reaches far back past common words.
+// The short key finds nearby copies, and the long one reaches far back past common words. Whole
+// phrases are the cheapest copies of all, so they have a chain of their own.
 table Search | key_size: Int | tries: Int {
+  phrases    | shortest_copy | 64
   short      | shortest_copy | 12
   long       | 8             | 12
 }
@@ -33,6 +35,13 @@ type Corpus {
 data Piece { source: Source, start: Int, is_kept: Bool }
 
 fn Piece.end(self) -> Int { @start + @source.size }
+
+// The end of the piece's positions that a search can lead to.
+fn Piece.linked_end(self, search: Search) -> Int {
+  end = @end() - search.key_size + 1
+  if search != :phrases { return end }
+  if @source.entry == text_entry { @start } else { min(@start + 1, end) }
+}
 
 fn Corpus.of(blocks: [Block], tree: Tree) -> Corpus {
   var corpus = Corpus {}
@@ -59,7 +68,7 @@ fn Corpus.chain(self, search: Search) -> List<u32> {
   var earlier = List.filled(@bytes.size, no_position), linked = List<Piece>()
   for piece in @pieces {
     while linked.last() is some(top) and not is_held_for(top, piece) {
-      for at in reverse top.start..top.end() - search.key_size + 1 {
+      for at in reverse top.start..top.linked_end(search) {
         latest[@hash(at, search, hash_bits)] = earlier[at]
       }
 
@@ -67,7 +76,9 @@ fn Corpus.chain(self, search: Search) -> List<u32> {
     }
 
     for at in piece.start..piece.end() - search.key_size + 1 {
-      earlier[at] = replace(edit latest[@hash(at, search, hash_bits)], u32(at))
+      edit head = latest[@hash(at, search, hash_bits)]
+      earlier[at] = head
+      if at < piece.linked_end(search) { head = u32(at) }
     }
 
     linked.push(piece)
@@ -117,28 +128,11 @@ fn Corpus.cheapest_copies(
     as_byte = so_far + codebook.literal_bits(@bytes[here..here + 1])
     if as_byte < paths[at + 1].bits { paths[at + 1] = Path { bits: as_byte } }
 
-    // Nearer copies tend to be cheaper, so a farther one is only tried at the lengths that it adds.
-    var longest = shortest_copy - 1
-    for search in Search.all {
-      earlier = chains[Int(search)]
-      var from = earlier[here]
-      for _ in 0..search.tries {
-        if from == no_position or longest >= long_copy or here + longest >= piece.end() { break }
-        if @bytes[from + longest] == @bytes[here + longest] {
-          size = @match_size(from, here, piece)
-          for length in (if size >= long_copy { size } else { longest + 1 })..=size {
-            bits =
-              so_far + codebook.reference_bits(@reference(at, from, length), piece.source.level)
-            edit path = paths[at + length]
-            if bits < path.bits { path = Path { bits, length: u32(length), from } }
-          }
-
-          longest = max(longest, size)
-        }
-
-        from = earlier[from]
-      }
-    }
+    longest = @each_copy(here, piece, chains, (from, length) => {
+      bits = so_far + codebook.reference_bits(@reference(at, from, length), piece.source.level)
+      edit path = paths[at + length]
+      if bits < path.bits { path = Path { bits, length: u32(length), from } }
+    })
 
     at += if longest >= long_copy { longest } else { 1 }
   }
@@ -152,6 +146,41 @@ fn Corpus.cheapest_copies(
 
   references.reverse()
   references
+}
+
+// Passes on the position and length of each copy that's worth pricing here, and returns the
+// longest.
+inline fn Corpus.each_copy(
+  self,
+  here: Int,
+  piece: Piece,
+  chains: [List<u32>],
+  visit: fn(u32, Int),
+) -> Int {
+  // Nearer copies tend to be cheaper, so a farther one is only tried at the lengths that it adds.
+  var longest = shortest_copy - 1
+  for search in Search.all {
+    earlier = chains[Int(search)]
+    var from = earlier[here]
+    for _ in 0..search.tries {
+      if from == no_position or longest >= long_copy { break }
+      if search == :phrases {
+        size = @pieces[@owners[from]].source.size
+        if @bytes[here..piece.end()].starts_with(@bytes[from..from + size]) { visit(from, size) }
+      } else if @bytes[from + longest] == @bytes[here + longest] {
+        size = @match_size(from, here, piece)
+        for length in (if size >= long_copy { size } else { longest + 1 })..=size {
+          visit(from, length)
+        }
+
+        longest = max(longest, size)
+      }
+
+      from = earlier[from]
+    }
+  }
+
+  longest
 }
 
 // A copy can't run past the end of its source, or of the piece that it's in.

@@ -34,6 +34,19 @@ test "a scene copies from its dominator, until a choice can skip that" {
     == []
 }
 
+test "a preface serves its own scene and those below, but not a rival" {
+  text = "[the cold sea]\n"
+  scenes = script.parse("== top -> a c\n== a -> b\n{text}== b\n{text}== c\n{text}")
+  tree = dominators.find(scenes)
+  var blocks = plan.plain_blocks(scenes)
+  blocks[1].entries.push(plan.Entry { bytes: "the cold sea".bytes })
+  find_copies(edit blocks, tree, Census.of(scenes, blocks, tree).lifting_codes())
+
+  source = Source { scene: 1, level: 1, entry: 1, size: 12 }
+  use = Reference { at: 1, length: 12, source }
+  expect blocks.map(block => block.text().references) == [[], [use], [use], []]
+}
+
 test "a long run is one copy that overlaps itself" {
   blocks = matched([Scene { name: "a", text: "ab".repeat(5000).into_bytes() }], _ => true)
   expect blocks[0].text().references.map(reference => (reference.at, reference.length))

@@ -5,12 +5,14 @@ import ./layout
 import ./lifter
 import ./matcher
 import ./plan { Block }
+import ./prefaces
 import ./repeats { Repeats }
 import ./script { Scene }
 import ./unpacker { is_faithful }
 import ./writer { Census }
 
 const lifting_rounds = 2
+const polishing_rounds = 3
 
 pub data Packing {
   file: List<u8>,
@@ -46,15 +48,16 @@ pub fn pack(scenes: [Scene], memory_limit: Int = layout.max_memory) -> Packing {
 
   found = repeats.find(scenes)
   job = Job { scenes, tree, repeats: found, memory_limit }
-  unlifted = job.written(job.fit_texts(job.copy_from_every_dominator(), memory_limit))
-  Version { blocks, file } = job.lift(unlifted)
+  unlifted = job.polished(job.fit_texts(job.copy_from_every_dominator(), memory_limit))
+  best = job.lift(unlifted)
+  phrase_count = best.phrase_count()
+  Version { blocks, file } = take best
   (fullest_scene, memory) = plan.fullest_scene(blocks, tree)
   if memory > memory_limit { panic("the packed script is over the memory limit") }
   if not is_faithful(file, scenes, memory) {
     panic("the packed script doesn't unpack as it should")
   }
 
-  phrase_count = blocks.sum(block => block.preface().size)
   Packing { file, memory, fullest_scene, phrase_count, unlifted_size: unlifted.file.size }
 }
 
@@ -62,6 +65,8 @@ type Job { scenes: [Scene], tree: read Tree, repeats: read Repeats, memory_limit
 
 // One way to pack the story.
 data Version { blocks: List<Block>, file: List<u8> }
+
+fn Version.phrase_count(self) -> Int { @blocks.sum(block => block.preface().size) }
 
 fn Job.written(self, take blocks: List<Block>) -> Version {
   file = writer.write(@scenes, blocks, @tree)
@@ -107,7 +112,24 @@ fn Job.lift(self, take start: Version) -> Version {
     codebook = @census(best.blocks).lifting_codes()
     var blocks = lifter.lift(best.blocks, @tree, @repeats, codebook, @memory_limit)
     plan.release_unused_texts(edit blocks)
-    next = @written(blocks)
+    next = @polished(blocks)
+    if next.phrase_count() == 0 or next.file.size >= best.file.size { break }
+    best = next
+  }
+
+  best
+}
+
+// Tidies the prefaces and matches everything again, with better codes each time, while that helps.
+fn Job.polished(self, take blocks: List<Block>) -> Version {
+  var best = @written(blocks)
+  for _ in 0..polishing_rounds {
+    var tidied = copy best.blocks
+    codebook = @census(tidied).trial_codes()
+    prefaces.tidy(edit tidied, @tree, codebook)
+    matcher.find_copies(edit tidied, @tree, codebook)
+    plan.release_unused_texts(edit tidied)
+    next = @written(tidied)
     if next.file.size >= best.file.size { break }
     best = next
   }
