@@ -1,4 +1,5 @@
 // Packs a story, and checks the result before anyone else sees it.
+import parallel
 import ./budget
 import ./dominators { Tree }
 import ./layout
@@ -48,10 +49,11 @@ pub fn pack(scenes: [Scene], memory_limit: Int = layout.max_memory) -> Packing {
 
   found = repeats.find(scenes)
   job = Job { scenes, tree, repeats: found, memory_limit }
-  unlifted = job.polished(job.fit_texts(job.copy_from_every_dominator(), memory_limit))
-  best = job.lift(unlifted)
+  starts = job.starting_points(least_memory)
+  unlifted = smallest(starts)
+  best = smallest(parallel.map(starts, start => job.lift(start)))
   phrase_count = best.phrase_count()
-  Version { blocks, file } = take best
+  Version { blocks, file } = best
   (fullest_scene, memory) = plan.fullest_scene(blocks, tree)
   if memory > memory_limit { panic("the packed script is over the memory limit") }
   if not is_faithful(file, scenes, memory) {
@@ -67,6 +69,10 @@ type Job { scenes: [Scene], tree: read Tree, repeats: read Repeats, memory_limit
 data Version { blocks: List<Block>, file: List<u8> }
 
 fn Version.phrase_count(self) -> Int { @blocks.sum(block => block.preface().size) }
+
+fn smallest(versions: [Version]) -> read Version {
+  versions.min_by(version => version.file.size) else panic("there's always a version")
+}
 
 fn Job.written(self, take blocks: List<Block>) -> Version {
   file = writer.write(@scenes, blocks, @tree)
@@ -89,6 +95,17 @@ fn Job.copy_from_every_dominator(self) -> List<Block> {
   for edit block in blocks { block.is_kept = true }
   @match_afresh(edit blocks)
   blocks
+}
+
+// Kept texts and prefaces compete for memory, and the best split depends on the story. So these
+// versions, which have no prefaces yet, give the texts smaller and smaller shares of it.
+fn Job.starting_points(self, least_memory: Int) -> List<Version> {
+  unlimited = @copy_from_every_dominator()
+  wanted = plan.peak_memory(unlimited, @tree)
+  spare = @memory_limit - least_memory
+  var limits = [1, 2, 4, 16].map(divisor => min(least_memory + spare / divisor, wanted))
+  limits.dedup()
+  parallel.map(limits, limit => @polished(@fit_texts(unlimited, limit)))
 }
 
 // If the unlimited blocks need too much memory, this starts again with just their best texts.

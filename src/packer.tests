@@ -3,6 +3,7 @@ import ./packed
 import ./player { Player }
 import ./script
 import ./stories { random_story }
+import ./unpacker
 
 // Wanders through the story, and starts again at each ending.
 fn expect_exact_on_random_routes(scenes: [Scene], packing: Packing, seed: Int) {
@@ -69,4 +70,15 @@ test "there are prefaces only if they make the file smaller" (seed: Int, count: 
   packing = pack(random_story(seed, count))
   expect packing.file.size <= packing.unlifted_size
   expect (packing.phrase_count > 0) == (packing.file.size < packing.unlifted_size)
+}
+
+test "under a tight limit, a dominator's text makes way for a better preface" {
+  // The first branch quotes the start once, but all ten share the speech.
+  opening = "Quickly, seven jumpy zebras wove by the fog (10:45, 36 km).\n"
+  var source = "== start -> 0 1 2 3 4 5 6 7 8 9\n{opening}== 0\n{opening}{speech}"
+  for branch in 1..10 { source.add("== {branch}\n{branch}{speech}") }
+  scenes = script.parse(source)
+
+  packing = pack(scenes, least_memory(scenes) + speech.size + 4)
+  expect unpacker.unpack(packing.file).visits[0].preface == [speech.bytes]
 }
