@@ -107,7 +107,8 @@ fn Lifter.spot(self, repeat: Repeat, position: Int) -> Spot {
   Spot { scene, start, end: start + repeat.size }
 }
 
-// Guesses at the bits that a lift would save, from a few evenly spaced occurrences.
+// Guesses at the bits that a lift would save for each KiB of the player's memory that it would
+// take, from a few evenly spaced occurrences.
 fn Lifter.estimate(self, repeat: Repeat) -> Int {
   positions = @repeats.positions(repeat)
   count = min(positions.size, sample_size)
@@ -123,7 +124,8 @@ fn Lifter.estimate(self, repeat: Repeat) -> Int {
     phrase_bits = min(phrase_bits, @draft.bits(spot))
   }
 
-  saved * positions.size / count - phrase_bits - least_saving
+  saving = saved * positions.size / count - phrase_bits - least_saving
+  (1024 * saving).ceil_div(entry_overhead + repeat.size)
 }
 
 // The entry that a phrase for these spots would be: the next one at their common dominator.
