@@ -17,11 +17,16 @@ pub fn Budget.new(blocks: [Block], tree: Tree, limit: Int) -> Budget {
   Budget { limit, leaf_count, peaks, added: List.filled(2 * leaf_count, 0) }
 }
 
-// Takes these bytes at each scene from `start` to `end` in the tree's order, if they all have room.
-pub fn Budget.spend(edit self, start: Int, end: Int, bytes: Int) -> Bool {
+// Whether each scene from `start` to `end` in the tree's order has room for these bytes.
+pub fn Budget.has_room(self, start: Int, end: Int, bytes: Int) -> Bool {
   require start < end
 
-  if @peak(1, 0, @leaf_count, start, end) + bytes > @limit { return false }
+  @peak(1, 0, @leaf_count, start, end) + bytes <= @limit
+}
+
+// Takes the bytes at each of those scenes, if they all have room.
+pub fn Budget.spend(edit self, start: Int, end: Int, bytes: Int) -> Bool {
+  if not @has_room(start, end, bytes) { return false }
   @add(1, 0, @leaf_count, start, end, bytes)
   true
 }

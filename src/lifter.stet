@@ -117,7 +117,14 @@ fn Lifter.estimate(self, repeat: Repeat) -> Int {
     samples[i] = @spot(repeat, positions[i * positions.size / count])
   }
 
+  // Most of the time goes on looking at tokens, so what can't be lifted is ruled out first.
+  if count == positions.size and not @has_rivals(samples[..count]) { return 0 }
   source = @source_for(samples[..count])
+  memory = entry_overhead + source.size
+  if not @budget.has_room(@tree.positions[source.scene], @tree.ends[source.scene], memory) {
+    return 0
+  }
+
   var saved = 0, phrase_bits = Int.max_value()
   for spot in samples[..count] {
     saved += max(@saving_at(spot, source), 0)
@@ -125,7 +132,7 @@ fn Lifter.estimate(self, repeat: Repeat) -> Int {
   }
 
   saving = saved * positions.size / count - phrase_bits - least_saving
-  (1024 * saving).ceil_div(entry_overhead + repeat.size)
+  (1024 * saving).ceil_div(memory)
 }
 
 // The entry that a phrase for these spots would be: the next one at their common dominator.
