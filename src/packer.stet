@@ -51,7 +51,9 @@ pub fn pack(scenes: [Scene], memory_limit: Int = layout.max_memory) -> Packing {
   job = Job { scenes, tree, repeats: found, memory_limit }
   starts = job.starting_points(least_memory)
   unlifted = smallest(starts)
-  best = smallest(parallel.map(starts, start => job.lift(start)))
+  results = parallel.map(starts, start => job.lift(start))
+  lifted = smallest(results)
+  best = if lifted.file.size < unlifted.file.size { lifted } else { unlifted }
   phrase_count = best.phrase_count()
   Version { blocks, file } = best
   (fullest_scene, memory) = plan.fullest_scene(blocks, tree)
