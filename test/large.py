@@ -1,0 +1,87 @@
+#!/usr/bin/env python3
+"""Packs stories of real size, and of awkward shapes, with the built program."""
+import os
+import random
+import re
+import subprocess
+
+rng = random.Random(1)
+
+
+def run(*arguments):
+    return subprocess.run(
+        [os.environ["PROGRAM"], *arguments], capture_output=True, check=True, timeout=120
+    )
+
+
+def check(texts, choices, limit=None):
+    """Packs a story, plays a long route and unpacks it. Returns the size and what lifting saved."""
+    script = ""
+    for scene, text in enumerate(texts):
+        targets = "".join(f" s{target}" for target in choices[scene])
+        script += f"== s{scene}{' ->' if targets else ''}{targets}\n{text}"
+    with open("story", "w") as file:
+        file.write(script)
+
+    options = ["--memory", str(limit)] if limit else []
+    report = run("pack", "story", "-o", "packed", *options).stderr.decode().replace(",", "")
+    assert limit is None or int(re.search(r"memory  (\d+)", report)[1]) <= limit, report
+    assert run("unpack", "packed").stdout.decode() == script
+
+    scene, route, expected = 0, [], [texts[0]]
+    while choices[scene] and len(route) < 5000:
+        choice = rng.randrange(len(choices[scene]))
+        scene = choices[scene][choice]
+        route.append(str(choice + 1))
+        expected.append(texts[scene])
+    assert run("play", "packed", *route).stdout.decode() == "".join(expected)
+    return os.path.getsize("packed"), int(re.search(r"saving (\d+)", report)[1])
+
+
+def noise(size):
+    return "".join(rng.choices("abcdefghijklmnopqrstuvwxyz", k=size))
+
+
+def rivals(texts):
+    return ["\n"] + [text + "\n" for text in texts], [range(1, len(texts) + 1)] + [[]] * len(texts)
+
+
+def novel(count):
+    """Chapters that fork and merge again. Some branches loop back to their fork."""
+    words = [noise(rng.randint(2, 9)) for _ in range(4000)]
+    weights = [1 / rank for rank in range(1, len(words) + 1)]
+    choices, fork = [[]], 0
+    while len(choices) < count:
+        tails = []
+        for _ in range(rng.randint(2, 4)):
+            tail = fork
+            for _ in range(rng.randint(1, 8)):
+                choices[tail].append(len(choices))
+                tail = len(choices)
+                choices.append([])
+            tails.append(tail)
+        choices[tails[0]].append(fork)
+        fork = len(choices)
+        choices.append([])
+        for tail in tails:
+            choices[tail].append(fork)
+    return [" ".join(rng.choices(words, weights, k=50)) + "\n" for _ in choices], choices
+
+
+texts, choices = novel(5000)
+for limit, share in [(None, 0.35), (16384, 0.42)]:
+    size, saved = check(texts, choices, limit)
+    assert size < share * sum(map(len, texts)) and saved > size / 10, (limit, size, saved)
+
+# A line of 100,000 scenes, each of which can also go a long way back.
+count = 100_000
+check(
+    [f"Step {scene}.\n" for scene in range(count)],
+    [[(scene + 1) % count, scene // 2] for scene in range(count)],
+)
+
+# These have a quadratic number of repeats, or very long ones.
+assert check(*rivals(["a" * 500_000] * 2))[0] < 200
+check(*rivals(["a" * size for size in range(1000)]))
+assert check(*rivals([noise(200_000)] * 2))[0] < 130_000
+assert check(*rivals([noise(400)] * 10_000))[0] < 100_000
