@@ -9,6 +9,10 @@
 - **What counts as memory?** All that changes as the player moves: the text and prefaces that it
   holds, and its bookkeeping for them. The packed script, which is only read, and its code tables
   aren't counted.
+- **When is "the total shrinks" judged?** When each phrase is lifted, it has to save a byte under the
+  Huffman codes then in use. A round of lifts is then kept only if the real file, with new codes, is
+  smaller too. Phrases that later ones leave idle are dropped by an estimate, so a few that remain
+  may no longer pay for themselves.
 
 ## Rules that must always hold
 1. Every scene unpacks to its exact text by any route, including routes with loops.
@@ -18,3 +22,18 @@
 4. A phrase is lifted only if the total shrinks and the memory limit still holds.
 5. A damaged packed script is refused, and doesn't crash the player.
 6. A run that fails leaves the script and any earlier packed script as they were.
+
+## Other rules
+- A phrase has at least 4 bytes, and may start or end inside a word or a character.
+- Two scenes are rivals if neither dominates the other.
+- A scene's text is kept in memory only if another scene copies from it.
+- The least limit that a story can meet is the most, over its scenes, of the scene's size plus 16
+  bytes for it and for each of its dominators. A refusal names that scene and that number.
+- The packer searches greedily, so a looser limit usually gives a smaller file, but not always. On
+  very repetitive text it stops looking for phrases after a fixed amount of work for each byte.
+- The same script and limit always give the same file.
+- A script can be up to 1 GiB, since the format's sizes have 32 bits.
+- `unpack` gives back every name, choice and text, but not a byte-order mark, blank lines before the
+  first heading, or a heading's own spacing and line ending.
+- `pack` refuses to write over its own script.
+- `play` prints the scenes as far as a choice that isn't there, and then fails.
