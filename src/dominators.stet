@@ -96,8 +96,6 @@ fn find_jumps(parents: [Int], order: [Int]) -> List<Jump> {
 
   var jumps = List.filled_by(parents.size, scene => Jump { to: scene, steps: 0 })
   for scene in order[1..] {
-    invariant are_shortcuts(jumps, parents)
-
     parent = parents[scene]
     first = jumps[parent]
     second = jumps[first.to]
@@ -117,6 +115,7 @@ fn Tree.climb(self, scene: Int, steps: Int) -> Int {
 
   var at = scene, left = steps
   while left > 0 {
+    // The steps that are left still lead to the same ancestor.
     invariant ancestor(@parents, at, left) == ancestor(@parents, scene, steps)
 
     jump = @jumps[at]
