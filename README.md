@@ -56,13 +56,14 @@ about 45 s, and unpacks in 0.1 s.
 - Reading a script, and opening a packed script's header and code tables, can't crash on any bytes,
   short of running out of memory.
 - The player allocates nothing when it takes a choice.
-- The file that's written is never larger than the best one found with no prefaces.
+- The packed file is never larger than the version with no prefaces that its saving is measured from.
 
 **Checked on every run of `pack`,** before anything is written. It's proved that this isn't skipped.
 - The real player unpacks every scene to its exact text, holding only that scene's dominators.
 - The most memory that it needs is just what's reported, and is within the limit.
 
 **Only tested**
+- A valid story does pack, at any limit down to the least that a refusal names.
 - A scene is the same by any route. The check above visits each scene once, and tests take long
   random routes with loops.
 - Each single lift shrinks the file and keeps to the limit. Tests write and unpack the file after
