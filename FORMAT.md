@@ -16,42 +16,64 @@ been dropped has a size of 0.
 | Bytes | Field |
 |-|-|
 | 4 | `BSC1` |
-| 4 | The CRC-32 of all that follows |
+| 4 | The CRC-32 of all that follows, as zlib computes it |
 | 4 | The number of scenes. They count from 0, which is the start |
 | 4 | The most memory that any route needs, in bytes |
-| 1 | The width in bits of an offset in the index |
+| 1 | The width in bits of an offset in the index, from 1 to 57 |
 
 Those numbers are little-endian. The rest is bits, highest first, padded with zeros at the end:
 
-1. **A canonical Huffman code for each alphabet,** in the order of `Alphabet` in src/layout.stet.
-   Each symbol has 4 bits for its word's length. A length of 0 means no word, and is followed by 5
-   bits that count further symbols with none.
+1. **A Huffman code for each alphabet,** in the order of the table below. Each symbol has 4 bits for
+   its word's length. A length of 0 means no word, and is followed by 5 bits that count further
+   symbols with none.
 2. **The index:** where each block starts, and then where the names do, in bits from the index's end.
 3. **The blocks.**
 4. **The scenes' names,** which a player doesn't need. Each has the number of bytes that it shares
-   with the start of the one before, the number of other bytes, and those bytes.
+   with the start of the one before (`name_size`), the number of other bytes (`name_size`), and
+   those bytes (`name_byte`).
+
+| Alphabet | Symbols |
+|-|-|
+| `token` | 381 |
+| `whole_level` | 248 |
+| `whole_entry` | 124 |
+| `part_level` | 248 |
+| `part_entry` | 124 |
+| `parent` | 124 |
+| `choice_count` | 124 |
+| `choice` | 124 |
+| `phrase_count` | 124 |
+| `phrase_size` | 124 |
+| `text_size` | 124 |
+| `name_size` | 124 |
+| `name_byte` | 256 |
+
+The codes are canonical, as in DEFLATE. Taken by length and then by symbol, the first word is all
+zeros, and each later one is the one before plus 1, with zeros added to make up its length.
 
 A *number* is a word for its bucket, and then plain bits for its place in the bucket. The numbers
-below 8 have a bucket each, and each later power of two is split evenly into four.
+below 8 have a bucket each, and each later power of two is split evenly into four. So bucket 8 has
+8 and 9, and bucket 12 has 16 to 19.
 
 ## A block
-1. The parent, unless this is the start. Like a choice, it's a number for the difference from this
-   scene: 0, -1, 1, -2 and so on.
+1. The parent (`parent`), unless this is the start. Like a choice, it's a number for the difference
+   from this scene: the numbers 0, 1, 2, 3 stand for 0, -1, 1, -2 and so on.
 2. One bit, which is 1 if the text is kept.
-3. The number of choices, and the scene that each leads to.
-4. The number of phrases, each phrase, and then the text.
+3. The number of choices (`choice_count`), and the scene that each leads to (`choice`).
+4. The number of phrases (`phrase_count`), each phrase, and then the text.
 
-An entry is its size, and then tokens until it's full.
+An entry is its size (`phrase_size` or `text_size`), and then tokens (`token`) until it's full.
 
 | Token | Meaning | Followed by |
 |-|-|-|
 | 0 to 255 | That byte | |
-| 256 | A copy of a whole entry | level, entry |
-| 257 + a bucket | A copy of that many bytes of an entry | the bucket's plain bits, level, entry, offset |
+| 256 | A copy of a whole entry | level (`whole_level`), entry (`whole_entry`) |
+| 257 + a bucket | A copy of that many bytes of an entry | the bucket's plain bits, level (`part_level`), entry (`part_entry`), offset |
 
 - **The level** is a number whose symbol is twice its bucket if it counts up from level 0, and one
   more than that if it counts down from this scene.
-- **The offset** has just enough plain bits to hold the entry's size less the copy's length.
+- **The offset** has just enough plain bits to hold the entry's size less the copy's length, and
+  none if that's 0.
 - A copy can read any entry of a lower frame, an earlier entry of this one, or the entry that's
   being unpacked. In the last case it starts before the bytes that it writes, and may overlap them.
 

@@ -2,6 +2,9 @@ import ./layout
 import ./plan
 import ./writer
 
+const frozen_file: [u8] = embed "../test/frozen/maze.pack"
+const frozen_story: [u8] = embed "../test/frozen/maze.story"
+
 fn plain_file(scenes: [Scene]) -> List<u8> {
   writer.write(scenes, plan.plain_blocks(scenes), dominators.find(scenes))
 }
@@ -40,4 +43,8 @@ test "damage that has a valid checksum doesn't crash it" {
     unpacked = unpack(damaged) catch _ { continue }
     expect unpacked.scenes.size == 3
   }
+}
+
+test "a file that was packed in the past still unpacks" {
+  expect script.render(unpack(frozen_file).scenes) == frozen_story
 }
