@@ -79,9 +79,18 @@ pub fn Code.write(self, edit out: bits.Writer) {
 
 // There's no lookup table here, since the player has little memory. `counts` has the number of
 // words of each length, and `symbols` is in the order of the words.
-pub type Decoder { counts: [u16; max_length + 1], symbols: List<u16> }
+pub type Decoder {
+  pub readonly symbol_count: Int,
+  counts: [u16; max_length + 1],
+  symbols: List<u16>,
+}
+  claim @counts.sum() == @symbols.size
+  claim every symbol in @symbols { symbol < @symbol_count }
 
 pub fn Decoder.read(edit input: bits.Reader, symbol_count: Int) -> Decoder {
+  require symbol_count < 1 << max_length
+  claim if succeeds { result.symbol_count == symbol_count }
+
   var lengths = List<u8>()
   while lengths.size < symbol_count {
     length = input.unsigned(length_bits)
@@ -93,20 +102,28 @@ pub fn Decoder.read(edit input: bits.Reader, symbol_count: Int) -> Decoder {
 
   var counts = [u16(0); max_length + 1], symbols = List<u16>()
   var free_words = 1 << max_length  // A short word uses up all the longest ones that start with it.
-  for length in 1..=max_length {
+  for length in 1..max_length + 1 {
+    invariant counts.sum() == symbols.size
+    invariant every longer in length..=max_length { counts[longer] == 0 }
+
+    shorter = symbols.size
     for symbol, own_length in lengths {
+      invariant shorter <= symbols.size <= shorter + symbol
+
       if own_length == length { symbols.push(u16(symbol)) }
     }
 
-    counts[length] = u16(lengths.count(own_length => own_length == length))
+    counts[length] = u16(symbols.size - shorter)
     free_words -= counts[length] * (1 << (max_length - length))
     if free_words < 0 { fail BadCode {} }
   }
 
-  Decoder { counts, symbols }
+  Decoder { symbol_count, counts, symbols }
 }
 
 pub fn Decoder.next(self, edit input: bits.Reader) -> Int {
+  claim if succeeds { 0 <= result < @symbol_count }
+
   ahead = Int(input.peek() >> (64 - max_length))
   var first_word = 0, first_symbol = 0
   for length in 1..=max_length {

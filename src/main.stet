@@ -46,6 +46,9 @@ fn pack(script_path: Path, out: Path, memory_limit: Limit) {
 }
 
 fn play(file: [u8], choices: [Choice]) {
+  // No file can crash the player, even one whose checksum has been forged.
+  claim never panics
+
   story = packed.open(file)
   var player = Player.start(story)
   io.write_stdout(player.text())

@@ -24,23 +24,29 @@ pub Damaged is Shown {
 pub data BadField {}
 
 pub type Packed {
-  pub readonly scene_count: Int,
-  pub readonly memory: Int,  // The most bytes that any route needs.
+  pub readonly scene_count: u32,
+  pub readonly memory: u32,  // The most bytes that any route needs.
   decoders: List<Decoder>,
   index_width: Int,
   index: bits.Reader,
   blocks: bits.Reader,
 }
+  claim @scene_count > 0, 1 <= @index_width <= 57
+  claim @decoders.size == Alphabet.all.size
+  claim every alphabet: Alphabet {
+    @decoders[Int(alphabet)].symbol_count == alphabet.symbol_count
+  }
 
 pub fn open(file: [u8]) -> Packed fails Damaged {
   claim never panics
+  claim terminates
 
   if file.size < layout.header_size or not file.starts_with(layout.magic) { fail :not_packed }
   if file.load_le32(layout.checksum_at) != crc.crc32(0, file[layout.scene_count_at..]) {
     fail :checksum
   }
 
-  scene_count = Int(file.load_le32(layout.scene_count_at))
+  scene_count = file.load_le32(layout.scene_count_at)
   index_width = Int(file[layout.index_width_at])
   if scene_count == 0 or not (1 <= index_width <= 57) { fail :header }
 
@@ -50,8 +56,8 @@ pub fn open(file: [u8]) -> Packed fails Damaged {
   }
 
   var blocks = copy input
-  blocks.skip((scene_count + 1) * index_width) catch _ { fail :header }
-  memory = Int(file.load_le32(layout.memory_at))
+  blocks.skip((Int(scene_count) + 1) * index_width) catch _ { fail :header }
+  memory = file.load_le32(layout.memory_at)
   Packed { scene_count, memory, decoders, index_width, index: input, blocks }
 }
 
@@ -66,41 +72,76 @@ pub fn Packed.seek(self, scene: Int) -> bits.Reader {
 }
 
 pub fn Packed.symbol(self, edit input: bits.Reader, alphabet: Alphabet) -> Int {
+  claim if succeeds { 0 <= result < alphabet.symbol_count }
+
   @decoders[Int(alphabet)].next(edit input)
 }
 
-pub fn Packed.number(self, edit input: bits.Reader, alphabet: Alphabet) -> Int {
+pub fn Packed.number(self, edit input: bits.Reader, alphabet: Alphabet) -> buckets.Number {
+  require alphabet.symbol_count == buckets.count
+
   number_in_bucket(edit input, @symbol(edit input, alphabet))
 }
 
-pub fn number_in_bucket(edit input: bits.Reader, bucket: Int) -> Int {
+pub fn number_in_bucket(edit input: bits.Reader, bucket: buckets.Bucket) -> buckets.Number {
   buckets.start(bucket) + input.unsigned(buckets.extra_bits(bucket))
 }
 
-// The start is its own parent.
-pub data Links { parent: Int, is_kept: Bool }
-
-// Reads the part of a block that comes before its phrases, and passes each choice to `visit`.
-pub fn Packed.read_links(self, edit input: bits.Reader, scene: Int, visit: fn(Int)) -> Links {
-  parent = if scene == 0 { 0 } else { @read_link(edit input, :parent, scene) }
-  is_kept = input.unsigned(1) == 1
-  for _ in 0..@number(edit input, :choice_count) { visit(@read_link(edit input, :choice, scene)) }
-  Links { parent, is_kept }
+// The part of a block that comes before its entries. The start is its own parent.
+pub data Head {
+  scene: u32,
+  parent: Int,
+  is_kept: Bool,
+  choice_count: Size,
+  choices: bits.Reader,
+  entries: bits.Reader,
 }
 
-fn Packed.read_link(self, edit input: bits.Reader, alphabet: Alphabet, from: Int) -> Int {
-  to = from + leb128.from_zigzag(u64(@number(edit input, alphabet)))
-  if not (0 <= to < @scene_count) { fail BadField {} }
-  to
-}
+pub fn Packed.head(self, scene: Int) -> Head fails Damaged {
+  require 0 <= scene < @scene_count
 
-pub fn Packed.links(self, scene: Int, visit: fn(Int)) -> Links fails Damaged {
   {
     var input = @seek(scene)
-    @read_links(edit input, scene, visit)
+    parent = if scene == 0 { 0 } else { @read_link(edit input, :parent, scene) }
+    is_kept = input.unsigned(1) == 1
+    choice_count = @number(edit input, :choice_count)
+    choices = copy input
+    for _ in 0..choice_count { _ = @read_link(edit input, :choice, scene) }
+    Head { scene: u32(scene), parent, is_kept, choice_count, choices, entries: input }
   } catch _ {
     fail :scene(scene)
   }
+}
+
+// The scenes that a scene's choices lead to.
+pub fn Packed.choices(self, head: Head) -> List<Int> fails Damaged {
+  var input = copy head.choices, choices = List<Int>()
+  for _ in 0..head.choice_count {
+    choices.push(@read_link(edit input, :choice, head.scene) catch _ { fail :scene(head.scene) })
+  }
+
+  choices
+}
+
+// One of those scenes, for a player that has no room for the list.
+pub fn Packed.choice(self, head: Head, index: Int) -> Int? fails Damaged {
+  claim if succeeds and result is some(next) { 0 <= next < @scene_count }
+
+  var input = copy head.choices
+  for seen in 0..head.choice_count {
+    next = @read_link(edit input, :choice, head.scene) catch _ { fail :scene(head.scene) }
+    if seen == index { return next }
+  }
+
+  none
+}
+
+fn Packed.read_link(self, edit input: bits.Reader, alphabet: Alphabet, from: Int) -> Int {
+  require alphabet is :parent | :choice, 0 <= from < 1 << 32
+
+  to = from + leb128.from_zigzag(u64(@number(edit input, alphabet)))
+  if not (0 <= to < @scene_count) { fail BadField {} }
+  to
 }
 
 pub fn Packed.names(self) -> List<Text> fails Damaged {

@@ -2,6 +2,7 @@ import ./dominators
 import ./plan { Block, Entry, Reference, Source }
 import ./script { Scene }
 import ./writer
+import ./layout
 
 fn sample_scenes() -> List<Scene> {
   script.parse("== fork -> left right\nthe fog\n== left -> fork\nfog bell\n== right\nbellababab\n")
@@ -95,7 +96,8 @@ fn play_everything(file: [u8]) {
   _ = story.names()
 }
 
-// It never touches the top two bytes of the memory field, which would only make a huge buffer.
+// The top two bytes of the memory field make a buffer too large for a test here, so
+// test/damaged.py tries those on the built program.
 test "damage that has a valid checksum doesn't crash the player" {
   file = file_of(sample_blocks())
   for at in layout.scene_count_at..file.size {

@@ -13,15 +13,13 @@ pub data Unpacked { scenes: List<Scene>, tree: Tree, visits: List<Visit>, memory
 // parents in the file, and those are checked against the dominators of the file's own choices.
 pub fn unpack(file: [u8]) -> Unpacked fails Damaged {
   story = packed.open(file)
-  var scenes = story.names().map(name => Scene { name }), parents = List<Int>()
-  for number, edit scene in scenes {
-    parents.push(story.links(number, choice => scene.choices.push(choice)).parent)
-  }
+  var scenes = story.names().map(name => Scene { name })
+  for number, edit scene in scenes { scene.choices = story.choices(story.head(number)) }
 
   tree = dominators.find(scenes) catch lost { fail :scene(lost.scene) }
   var player = Player.start(story), visits = List.filled(scenes.size, Visit {})
   for scene in tree.order {
-    if parents[scene] != tree.parents[scene] { fail :scene(scene) }
+    if story.head(scene).parent != tree.parents[scene] { fail :scene(scene) }
     player.enter(scene)
     scenes[scene].text = copy player.text()
     preface = List.filled_by(player.phrase_count(), index => copy player.phrase(index))
