@@ -99,6 +99,9 @@ pub data Head {
 
 pub fn Packed.head(self, scene: Int) -> Head fails Damaged {
   require 0 <= scene < @scene_count
+  claim never panics
+  claim terminates
+  claim if succeeds { result.scene == scene and (scene != 0 or result.parent == 0) }
 
   {
     var input = @seek(scene)
@@ -111,6 +114,20 @@ pub fn Packed.head(self, scene: Int) -> Head fails Damaged {
   } catch _ {
     fail :scene(scene)
   }
+}
+
+pub spec fn Packed.head_of(self, scene: Int) -> Head? {
+  claim if result is some(head) { head.scene == scene and 0 <= scene < @scene_count }
+
+  if 0 <= scene < @scene_count and @head(scene) returns head { head } else { none }
+}
+
+// The scene that's this many steps up from another, by the parents that the file gives.
+pub spec fn Packed.ancestor(self, scene: Int, steps: Int) -> Int {
+  decreases steps
+
+  if steps <= 0 or scene == 0 { return scene }
+  @ancestor(@head_of(scene)?.parent else scene, steps - 1)
 }
 
 // The scenes that a scene's choices lead to.

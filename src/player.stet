@@ -1,17 +1,27 @@
 // Plays a packed script in one buffer, of just the size that the script says it needs.
+import ./expected { stack_after, stack_at }
 import ./packed { BadField, Damaged, Head, Packed }
 import ./stack { Stack }
 
-pub type Player { story: read Packed, stack: Stack, head: Head }
+pub type Player { pub readonly story: read Packed, stack: Stack, head: Head }
+  claim @story.head_of(@head.scene) == @head
+
+  // Every byte of the player's memory at a scene is the same by any route, in any file.
+  claim @stack.depth == 0 or stack_at(@story, @head.scene) == @stack
 
 pub fn Player.start(story: Packed) -> Player fails Damaged {
   claim never panics
   claim terminates
-  claim if succeeds { result.is_at_a_scene() }
+  claim succeeds == (stack_at(story, 0) is not none)
+  claim if succeeds {
+    result.story == story and result.is_at_a_scene() and result.scene() == 0
+  }
 
-  var player = Player { story, stack: Stack.new(story.memory), head: story.head(0) }
-  player.enter(0)
-  player
+  proof expected.is_one_push(story, 0)
+  head = story.head(0)
+  var stack = Stack.new(story.memory)
+  stack.push(story, head) catch _ { fail :scene(0) }
+  Player { story, stack, head }
 }
 
 // This is only false after a failure.
@@ -41,10 +51,11 @@ pub fn Player.memory_used(self) -> Int { @stack.used() }
 
 // Takes a choice, counting from 0. Returns false, and stays where it is, if there's no such choice.
 pub fn Player.choose(edit self, choice: Int) -> Bool fails Damaged {
+  require @is_at_a_scene()
   claim never allocates
   claim never panics
   claim terminates
-  claim if succeeds and old @is_at_a_scene() { @is_at_a_scene() }
+  claim if succeeds { @is_at_a_scene() }
 
   @enter(@story.choice(@head, choice) else return false)
   true
@@ -53,13 +64,23 @@ pub fn Player.choose(edit self, choice: Int) -> Bool fails Damaged {
 // Goes to a scene whose parent is in memory, as it always is after a choice. After a failure, the
 // player is at no scene.
 pub fn Player.enter(edit self, scene: Int) fails Damaged {
-  require 0 <= scene < @story.scene_count
-  claim if succeeds { @is_at_a_scene() }
+  require @is_at_a_scene(), 0 <= scene < @story.scene_count
+  claim @story == old @story
+  claim if succeeds { @is_at_a_scene() and @scene() == scene }
+  claim every steps: Int {
+    if stack_at(@story, scene) is not none
+        and (scene == 0 or @story.head_of(scene)?.parent == @story.ancestor(old @scene(), steps)) {
+      succeeds
+    }
+  } by {
+    expected.holds_every_ancestor(@story, old @scene(), old @stack, steps)
+  }
 
+  proof expected.is_one_push(@story, scene)
   {
     head = @story.head(scene)
-    if scene == 0 { @stack.pop_to(0) } else { @return_to(head.parent) }
-    @stack.push(@story, head.scene, head.entries)
+    make_way(edit @stack, @story, @head, head)
+    @stack.push(@story, head)
     @head = head
   } catch _ {
     @stack.pop_to(0)
@@ -67,11 +88,23 @@ pub fn Player.enter(edit self, scene: Int) fails Damaged {
   }
 }
 
-// Leaves the current scene, and pops frames until the parent's is on top.
-fn Player.return_to(edit self, parent: Int) {
-  if @stack.depth > 0 and not @head.is_kept { @stack.drop_text() }
-  var depth = @stack.depth
-  while depth > 0 and @stack.frames().scene(depth - 1) != parent { depth -= 1 }
-  if depth == 0 { fail BadField {} }
-  @stack.pop_to(depth)
+// Leaves one scene for another, and pops frames until the new one's parent is on top.
+fn make_way(edit stack: Stack, story: Packed, from: Head, to: Head) {
+  require stack.depth > 0
+  proved require stack_at(story, from.scene) == stack, story.head_of(from.scene) == from
+  claim succeeds == (to.scene == 0 or (old stack).holds(to.parent))
+  claim if succeeds { expected.stack_below(story, to) == stack }
+
+  proof expected.is_tidy(story, from.scene, stack)
+  depth = if to.scene == 0 { 0 } else { (stack.find(to.parent) else fail BadField {}) + 1 }
+  if depth < stack.depth {
+    stack.pop_to(depth)
+    proof if depth > 0 {
+      expected.popping_goes_back(story, from.scene, old stack, stack)
+    } else if expected.empty(story) is some(empty) {
+      (old stack).rests_on_only_one(empty, stack)
+    }
+  } else if not from.is_kept {
+    stack.drop_text()
+  }
 }

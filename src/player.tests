@@ -110,3 +110,11 @@ test "damage that has a valid checksum doesn't crash the player" {
     }
   }
 }
+
+test "a loop leaves no trace in the player's memory" {
+  file = file_of(sample_blocks())
+  story = packed.open(file)
+  var direct = Player.start(story), looping = Player.start(story)
+  expect looping.choose(0) and looping.choose(0) and looping.stack == direct.stack
+  expect direct.choose(1) and looping.choose(1) and looping.stack == direct.stack
+}

@@ -1,0 +1,51 @@
+// What a player should hold at each scene, worked out from the file with no mention of a route. The
+// player is proved to hold just this, however it got there.
+part proofs/expected
+
+import ./frames
+import ./packed { Head, Packed }
+import ./stack { Stack }
+
+// The stack that comes of unpacking the scene's ancestors in the file, from the start down, into an
+// empty buffer. It's none if that fails, or if the ancestors go round in a circle.
+pub spec fn stack_at(story: Packed, scene: Int) -> Stack? {
+  opaque
+
+  stack_within(story, scene, 1 << 32)
+}
+
+spec fn stack_within(story: Packed, scene: Int, max_depth: Int) -> Stack? {
+  decreases max_depth
+
+  if max_depth <= 0 { return none }
+  head = try story.head_of(scene)
+  if scene == 0 { return pushed(try empty(story), story, head) }
+  parent = try story.head_of(head.parent)
+  pushed(try left(try stack_within(story, head.parent, max_depth - 1), parent), story, head)
+}
+
+// The stack as the scene leaves it for the scenes below it in the tree.
+pub spec fn stack_after(story: Packed, scene: Int) -> Stack? {
+  left(try stack_at(story, scene), try story.head_of(scene))
+}
+
+// A claim can't edit a stack, so it calls these. They run the real code, on a copy.
+pub fn empty(story: Packed) -> Stack? { Stack.new(story.memory) }
+
+pub fn pushed(stack: Stack, story: Packed, head: Head) -> Stack? {
+  claim if result is some(next) { next.is_pushed_on(stack, head.scene) }
+
+  var next = copy stack
+  next.push(story, head) catch _ { return none }
+  next
+}
+
+pub fn left(stack: Stack, head: Head) -> Stack? {
+  claim (result is none) == (stack.depth == 0)
+  claim if result is some(next) { next.differs_only_on_top(stack) }
+
+  if stack.depth == 0 { return none }
+  var next = copy stack
+  if not head.is_kept { next.drop_text() }
+  next
+}

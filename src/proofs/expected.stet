@@ -1,0 +1,131 @@
+// How one scene's stack is related to those of its ancestors.
+part of expected
+
+proof fn any_bound_will_do(story: Packed, scene: Int, bound: Int, other_bound: Int) {
+  claim if stack_within(story, scene, bound) is some(stack) {
+    stack.depth > 0
+      and (other_bound < stack.depth or stack_within(story, scene, other_bound) == stack)
+  }
+
+  decreases bound
+
+  if bound > 0 and story.head_of(scene) is some(head) {
+    any_bound_will_do(story, head.parent, bound - 1, other_bound - 1)
+  }
+}
+
+// The stack that a scene's frame is pushed on.
+pub spec fn stack_below(story: Packed, head: Head) -> Stack? {
+  if head.scene == 0 { empty(story) } else { stack_after(story, head.parent) }
+}
+
+pub proof fn is_one_push(story: Packed, scene: Int) {
+  claim if story.head_of(scene) is some(head) and stack_below(story, head) is some(below) {
+    stack_at(story, scene) == pushed(below, story, head)
+  } else {
+    stack_at(story, scene) is none
+  }
+
+  if story.head_of(scene) is some(head) {
+    any_bound_will_do(story, head.parent, 1 << 32, (1 << 32) - 1)
+    any_bound_will_do(story, head.parent, (1 << 32) - 1, 1 << 32)
+    prove stack_at(story, head.parent) == stack_within(story, head.parent, (1 << 32) - 1)
+  }
+}
+
+pub proof fn is_tidy(story: Packed, scene: Int, stack: Stack) {
+  require stack_at(story, scene) == stack
+  claim stack.is_clean(), stack.memory.size == story.memory
+  claim stack.depth > 0, stack.scene_at(stack.depth - 1) == scene
+  claim (stack.depth == 1) == (scene == 0)
+  decreases stack.depth
+
+  is_one_push(story, scene)
+  if scene != 0
+      and story.head_of(scene) is some(head)
+      and stack_at(story, head.parent) is some(lower) {
+    is_tidy(story, head.parent, lower)
+  }
+}
+
+// Below a scene's frame are just those that its ancestors left.
+pub proof fn rests_on_ancestors(story: Packed, scene: Int, stack: Stack, steps: Int) {
+  require stack_at(story, scene) == stack, 0 < steps < stack.depth
+  claim stack_after(story, story.ancestor(scene, steps)) is some(lower)
+    and lower.depth == stack.depth - steps
+    and stack.rests_on(lower)
+  decreases steps
+
+  is_one_push(story, scene)
+  is_tidy(story, scene, stack)
+  if steps > 1
+      and story.head_of(scene) is some(head)
+      and stack_at(story, head.parent) is some(middle)
+      and stack_after(story, head.parent) is some(below)
+      and stack_after(story, story.ancestor(head.parent, steps - 1)) is some(lower) {
+    rests_on_ancestors(story, head.parent, middle, steps - 1)
+    below.still_rests_on(middle, lower)
+    stack.rests_on_what_is_under(below, lower)
+  } else if steps > 1
+      and story.head_of(scene) is some(head)
+      and stack_at(story, head.parent) is some(middle) {
+    rests_on_ancestors(story, head.parent, middle, steps - 1)
+  }
+}
+
+pub proof fn holds_an_ancestor(story: Packed, scene: Int, stack: Stack, level: Int) {
+  require stack_at(story, scene) == stack, 0 <= level < stack.depth
+  claim stack.scene_at(level) == story.ancestor(scene, stack.depth - 1 - level)
+
+  is_tidy(story, scene, stack)
+  steps = stack.depth - 1 - level
+  above = story.ancestor(scene, steps)
+  if steps > 0 {
+    rests_on_ancestors(story, scene, stack, steps)
+    if stack_at(story, above) is some(own) and stack_after(story, above) is some(lower) {
+      is_tidy(story, above, own)
+      frames.lower_records_stay(lower.records(), stack.records(), lower.depth)
+    }
+  }
+}
+
+pub proof fn holds_every_ancestor(story: Packed, scene: Int, stack: Stack, steps: Int) {
+  require stack_at(story, scene) == stack
+  claim stack.holds(story.ancestor(scene, steps))
+
+  is_tidy(story, scene, stack)
+  level = max(stack.depth - 1 - max(steps, 0), 0)
+  holds_an_ancestor(story, scene, stack, level)
+  stops_at_the_start(story, scene, stack, steps)
+  stops_at_the_start(story, scene, stack, stack.depth - 1)
+  prove stack.scene_at(level) == story.ancestor(scene, steps)
+}
+
+proof fn stops_at_the_start(story: Packed, scene: Int, stack: Stack, steps: Int) {
+  require stack_at(story, scene) == stack
+  claim if steps >= stack.depth - 1 { story.ancestor(scene, steps) == 0 }
+  decreases stack.depth
+
+  is_one_push(story, scene)
+  is_tidy(story, scene, stack)
+  if scene != 0
+      and story.head_of(scene) is some(head)
+      and stack_at(story, head.parent) is some(lower) {
+    stops_at_the_start(story, head.parent, lower, steps - 1)
+  }
+}
+
+// Popping down to a scene's frame gives just the stack that the scene left.
+pub proof fn popping_goes_back(story: Packed, scene: Int, stack: Stack, popped: Stack) {
+  require stack_at(story, scene) == stack, stack.rests_on(popped)
+  require popped.is_clean(), 0 < popped.depth < stack.depth
+  claim stack_after(story, stack.scene_at(popped.depth - 1)) == popped
+
+  holds_an_ancestor(story, scene, stack, popped.depth - 1)
+  rests_on_ancestors(story, scene, stack, stack.depth - popped.depth)
+  above = stack.scene_at(popped.depth - 1)
+  if stack_at(story, above) is some(own) and stack_after(story, above) is some(lower) {
+    is_tidy(story, above, own)
+    stack.rests_on_only_one(lower, popped)
+  }
+}
