@@ -58,6 +58,9 @@ pub fn find(scenes: [Scene]) -> Tree {
     no_ancestor_is_skipped(scenes, result.parents, result.levels, route, steps)
   }
 
+  // The unpacker's proof needs the reason too.
+  claim if succeeds { keeps_parents(scenes, result.parents, result.levels) }
+
   choices = graph.Graph.of(scenes, (edges, scene) => edges.add_all(scene.choices))
   if choices.reached([0]).find(false) is some(lost) {
     fail Unreachable { scene: lost, name: scenes[lost].name }
@@ -146,7 +149,7 @@ fn Tree.fits(self, scenes: [Scene]) -> Bool {
   true
 }
 
-spec fn keeps_parents(scenes: [Scene], parents: [Int], levels: [Int]) -> Bool {
+pub spec fn keeps_parents(scenes: [Scene], parents: [Int], levels: [Int]) -> Bool {
   parents.get(0) == 0 and every from, scene in scenes {
     every to in scene.choices {
       to == 0 or parents.get(to) == ancestor(parents, from, steps_up(levels, from, to))
@@ -154,7 +157,7 @@ spec fn keeps_parents(scenes: [Scene], parents: [Int], levels: [Int]) -> Bool {
   }
 }
 
-spec fn steps_up(levels: [Int], from: Int, to: Int) -> Int {
+pub spec fn steps_up(levels: [Int], from: Int, to: Int) -> Int {
   max((levels.get(from) else 0) + 1 - (levels.get(to) else 0), 0)
 }
 
@@ -184,7 +187,7 @@ proof fn start_is_the_top(parents: [Int], steps: Int) {
   claim ancestor(parents, 0, steps) == 0
 }
 
-proof fn no_ancestor_is_skipped(
+pub proof fn no_ancestor_is_skipped(
   scenes: [Scene],
   parents: [Int],
   levels: [Int],

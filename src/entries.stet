@@ -92,6 +92,11 @@ type Sources { below: read Frames, own: Frame, slot_count: Size }
 fn Sources.read(self, story: Packed, edit input: bits.Reader, is_whole: Bool) -> [u8]? {
   from self
 
+  // A copy reads one entry, of the scene's own frame or of one that's held below it.
+  claim if succeeds and result is some(bytes) {
+    @own.has_entry(bytes) or any level in 0..@below.depth { @below.frame(level).has_entry(bytes) }
+  }
+
   own_level = @below.depth
   symbol = story.symbol(edit input, if is_whole { :whole_level } else { :part_level })
   distance = packed.number_in_bucket(edit input, symbol / 2)

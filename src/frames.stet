@@ -27,6 +27,10 @@ pub fn Frame.entry(self, slot: Int) -> [u8] {
   @bytes[@start(slot)..end]
 }
 
+pub spec fn Frame.has_entry(self, bytes: [u8]) -> Bool {
+  any slot in 0..@slot_count { @entry(slot) == bytes }
+}
+
 pub fn Frame.start(self, slot: Int) -> Int {
   require 0 <= slot < @slot_count
   claim result == start_of(@bytes, slot)

@@ -2,12 +2,13 @@
 import cli
 import io
 import system
+import ./expected { is_packed, tells }
 import ./layout
 import ./packed
 import ./packer
 import ./player { Player }
 import ./report
-import ./script
+import ./script { Scene }
 import ./unpacker
 
 // Packs a branching story, so that each scene copies text only from scenes that lie on every route
@@ -45,14 +46,39 @@ fn pack(script_path: Path, out: Path, memory_limit: Limit) {
   io.print_error(report.summary(scenes, packing))
 }
 
-fn play(file: [u8], choices: [Choice]) {
+fn play(file: [u8], choices: [Choice]) fails packed.Damaged | NoSuchChoice | io.Error {
   // No file can crash the player, even one whose checksum has been forged.
   claim never panics
+
+  // By any route, it prints each scene's exact text and nothing else.
+  claim every scenes: List<Scene> {
+    if succeeds and is_packed(file, scenes) { io.printed() == script.transcript(scenes, choices) }
+  }
+
+  // It only fails if the printing does, or at a choice that the script doesn't have.
+  claim every scenes: List<Scene> {
+    if is_packed(file, scenes) { never fails packed.Damaged }
+  }
+
+  claim every scenes: List<Scene> {
+    if fails NoSuchChoice { step, .. } and is_packed(file, scenes) {
+      1 <= step <= choices.size and script.scene_after(scenes, choices[..step]) is none
+    }
+  }
 
   story = packed.open(file)
   var player = Player.start(story)
   io.write_stdout(player.text())
   for index, choice in choices {
+    invariant player.story == story and player.is_at_a_scene()
+    invariant every scenes: List<Scene> {
+      if tells(story, scenes) {
+        script.scene_after(scenes, choices[..index]) == player.scene()
+          and io.printed() == script.transcript(scenes, choices[..index])
+      }
+    }
+
+    prove choices[..index + 1][..index] == choices[..index]
     if not player.choose(choice - 1) { fail NoSuchChoice { step: index + 1, choice } }
     io.write_stdout(player.text())
   }

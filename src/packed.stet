@@ -132,9 +132,16 @@ pub spec fn Packed.ancestor(self, scene: Int, steps: Int) -> Int {
 
 // The scenes that a scene's choices lead to.
 pub fn Packed.choices(self, head: Head) -> List<Int> fails Damaged {
+  claim if succeeds { @has_choices(head, result) }
+
   var input = copy head.choices, choices = List<Int>()
-  for _ in 0..head.choice_count {
-    choices.push(@read_link(edit input, :choice, head.scene) catch _ { fail :scene(head.scene) })
+  for index in 0..head.choice_count {
+    invariant @input_after(head, index) == input and choices.size == index
+    invariant every earlier, next in choices { @choice_at(head, earlier) == next }
+
+    link = @next_choice(head, input) else fail :scene(head.scene)
+    choices.push(link.to)
+    input = link.rest
   }
 
   choices
@@ -143,14 +150,54 @@ pub fn Packed.choices(self, head: Head) -> List<Int> fails Damaged {
 // One of those scenes, for a player that has no room for the list.
 pub fn Packed.choice(self, head: Head, index: Int) -> Int? fails Damaged {
   claim if succeeds and result is some(next) { 0 <= next < @scene_count }
+  claim every all: List<Int> {
+    if @has_choices(head, all) { succeeds and result == all.get(index) }
+  }
 
   var input = copy head.choices
   for seen in 0..head.choice_count {
-    next = @read_link(edit input, :choice, head.scene) catch _ { fail :scene(head.scene) }
-    if seen == index { return next }
+    invariant @input_after(head, seen) == input and not (0 <= index < seen)
+
+    prove @choice_at(head, seen) == @next_choice(head, input)?.to
+    link = @next_choice(head, input) else fail :scene(head.scene)
+    if seen == index { return link.to }
+    input = link.rest
   }
 
   none
+}
+
+data Link { to: Int, rest: bits.Reader }
+
+fn Packed.next_choice(self, head: Head, input: bits.Reader) -> Link? {
+  from input
+  claim never panics
+  claim terminates
+  claim if result is some(link) { 0 <= link.to < @scene_count }
+
+  var rest = copy input
+  to = @read_link(edit rest, :choice, head.scene) catch _ { return none }
+  Link { to, rest }
+}
+
+spec fn Packed.input_after(self, head: Head, count: Int) -> bits.Reader? {
+  decreases count
+
+  if count <= 0 {
+    head.choices
+  } else {
+    @next_choice(head, try @input_after(head, count - 1))?.rest
+  }
+}
+
+spec fn Packed.choice_at(self, head: Head, index: Int) -> Int? {
+  @next_choice(head, try @input_after(head, index))?.to
+}
+
+pub spec fn Packed.has_choices(self, head: Head, choices: [Int]) -> Bool {
+  choices.size == head.choice_count and every index, next in choices {
+    @choice_at(head, index) == next and 0 <= next < @scene_count
+  }
 }
 
 fn Packed.read_link(self, edit input: bits.Reader, alphabet: Alphabet, from: Int) -> Int {

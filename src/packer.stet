@@ -2,6 +2,7 @@
 import parallel
 import ./budget
 import ./dominators { Tree }
+import ./expected { is_packed }
 import ./layout
 import ./lifter
 import ./matcher
@@ -9,7 +10,7 @@ import ./plan { Block }
 import ./prefaces
 import ./repeats { Repeats }
 import ./script { Scene }
-import ./unpacker { is_faithful }
+import ./unpacker { is_faithful, needs }
 import ./writer { Census }
 
 const lifting_rounds = 2
@@ -35,7 +36,19 @@ pub LimitTooSmall is Shown {
 pub fn pack(scenes: [Scene], memory_limit: Int = layout.max_memory) -> Packing {
   require scenes.size > 0
 
-  claim if succeeds { is_faithful(result.file, scenes, result.memory) }
+  claim if succeeds {
+    is_faithful(result.file, scenes, result.memory, result.fullest_scene)
+  }
+
+  // So by any route, each scene has its exact text, and copies only from scenes that can't be
+  // skipped.
+  claim if succeeds { is_packed(result.file, scenes) }
+
+  // The player's whole buffer is the size that's reported, and the scene that's named fills it.
+  claim if succeeds {
+    needs(result.file, result.fullest_scene, result.memory, result.memory)
+  }
+
   claim if succeeds { result.memory <= memory_limit }
 
   // Prefaces never make the file larger.
@@ -58,7 +71,7 @@ pub fn pack(scenes: [Scene], memory_limit: Int = layout.max_memory) -> Packing {
   Version { blocks, file } = best
   (fullest_scene, memory) = plan.fullest_scene(blocks, tree)
   if memory > memory_limit { panic("the packed script is over the memory limit") }
-  if not is_faithful(file, scenes, memory) {
+  if not is_faithful(file, scenes, memory, fullest_scene) {
     panic("the packed script doesn't unpack as it should")
   }
 

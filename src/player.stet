@@ -1,9 +1,10 @@
 // Plays a packed script in one buffer, of just the size that the script says it needs.
-import ./expected { stack_after, stack_at }
+import ./expected { can_enter, stack_at, tells }
 import ./packed { BadField, Damaged, Head, Packed }
+import ./script { Scene }
 import ./stack { Stack }
 
-pub type Player { pub readonly story: read Packed, stack: Stack, head: Head }
+pub type Player { pub readonly story: read Packed, pub readonly stack: Stack, head: Head }
   claim @story.head_of(@head.scene) == @head
 
   // Every byte of the player's memory at a scene is the same by any route, in any file.
@@ -32,7 +33,7 @@ pub fn Player.scene(self) -> Int { @head.scene }
 pub fn Player.text(self) -> [u8] {
   require @is_at_a_scene()
 
-  @stack.top().entry(@phrase_count())
+  @stack.text()
 }
 
 pub fn Player.phrase_count(self) -> Int {
@@ -55,7 +56,16 @@ pub fn Player.choose(edit self, choice: Int) -> Bool fails Damaged {
   claim never allocates
   claim never panics
   claim terminates
+  claim @story == old @story
   claim if succeeds { @is_at_a_scene() }
+
+  // In a packed script of some scenes, it goes where the choice leads.
+  claim every scenes: List<Scene> {
+    if tells(@story, scenes) {
+      next = scenes[old @scene()].choices.get(choice)
+      succeeds and result == (next is not none) and @scene() == (next else old @scene())
+    }
+  }
 
   @enter(@story.choice(@head, choice) else return false)
   true
@@ -67,14 +77,7 @@ pub fn Player.enter(edit self, scene: Int) fails Damaged {
   require @is_at_a_scene(), 0 <= scene < @story.scene_count
   claim @story == old @story
   claim if succeeds { @is_at_a_scene() and @scene() == scene }
-  claim every steps: Int {
-    if stack_at(@story, scene) is not none
-        and (scene == 0 or @story.head_of(scene)?.parent == @story.ancestor(old @scene(), steps)) {
-      succeeds
-    }
-  } by {
-    expected.holds_every_ancestor(@story, old @scene(), old @stack, steps)
-  }
+  claim succeeds == (stack_at(@story, scene) is not none and can_enter(@story, old @stack, scene))
 
   proof expected.is_one_push(@story, scene)
   {

@@ -91,6 +91,13 @@ pub fn Stack.find(self, scene: Int) -> Size? {
   none
 }
 
+pub fn Stack.text(self) -> [u8] {
+  require @depth > 0
+
+  top = @top()
+  top.entry(top.slot_count - 1)
+}
+
 pub fn Stack.used(self) -> Int { @memory.size - (@free_end - @free_start) }
 
 // Unpacks a scene's entries as a new frame on top. A failure leaves the free memory dirty.

@@ -9,14 +9,15 @@ fn plain_file(scenes: [Scene]) -> List<u8> {
   writer.write(scenes, plan.plain_blocks(scenes), dominators.find(scenes))
 }
 
-test "the check refuses other text, other choices and too much memory" {
+test "the check refuses other text, other choices and any other memory" {
   scenes = script.parse("== a -> b\none\n== b\ntwo")
   file = plain_file(scenes)
-  expect is_faithful(file, scenes, 35)
-  expect not is_faithful(file, scenes, 34)
-  expect not is_faithful(file, script.parse("== a -> b\none\n== b\ntwo\n"), 99)
-  expect not is_faithful(file, script.parse("== a -> b a\none\n== b\ntwo"), 99)
-  expect not is_faithful(file[..file.size - 1], scenes, 99)
+  expect is_faithful(file, scenes, 35, 1)
+  expect not is_faithful(file, scenes, 34, 1) and not is_faithful(file, scenes, 36, 1)
+  expect not is_faithful(file, scenes, 35, 0)
+  expect not is_faithful(file, script.parse("== a -> b\none\n== b\ntwO"), 35, 1)
+  expect not is_faithful(file, script.parse("== a -> b a\none\n== b\ntwo"), 35, 1)
+  expect not is_faithful(file[..file.size - 1], scenes, 35, 1)
 }
 
 test "a file whose scene leans on one that can be skipped is refused" {

@@ -129,3 +129,69 @@ pub proof fn popping_goes_back(story: Packed, scene: Int, stack: Stack, popped: 
     stack.rests_on_only_one(lower, popped)
   }
 }
+
+proof fn has_the_same_ancestors(story: Packed, parents: [Int], scene: Int, steps: Int) {
+  require has_parents(story, parents), 0 <= scene < story.scene_count
+  claim story.ancestor(scene, steps) == dominators.ancestor(parents, scene, steps)
+  decreases steps
+
+  if steps > 0 {
+    has_the_same_ancestors(story, parents, parents[scene], steps - 1)
+  }
+}
+
+pub spec fn has_parents(story: Packed, parents: [Int]) -> Bool {
+  every scene in 0..story.scene_count {
+    story.head_of(scene) is some(head) and parents.get(scene) == head.parent
+  }
+}
+
+// This joins the proof about dominators to the file. The outline is the scenes without their text.
+pub proof fn one_visit_is_enough(
+  story: Packed,
+  outline: [Scene],
+  scenes: [Scene],
+  parents: [Int],
+  levels: [Int],
+) {
+  require outline.size == story.scene_count, scenes.size == story.scene_count
+  require has_parents(story, parents), dominators.keeps_parents(outline, parents, levels)
+  require every number, scene in scenes {
+    scene.choices == outline[number].choices
+      and story.head_of(number) is some(head)
+      and story.has_choices(head, scene.choices)
+      and stack_at(story, number) is some(stack)
+      and stack.depth > 0
+      and stack.text() == scene.text
+  }
+
+  claim tells(story, scenes)
+
+  prove every number, scene in scenes { has_scene(story, number, scene) } by {
+    if stack_at(story, number) is some(stack) {
+      prove every next in scene.choices { can_enter(story, stack, next) } by {
+        steps = dominators.steps_up(levels, number, next)
+        has_the_same_ancestors(story, parents, number, steps)
+        holds_every_ancestor(story, number, stack, steps)
+      }
+    }
+  }
+
+  prove dominators.keeps_parents(scenes, parents, levels)
+  prove every route: List<Int> {
+    if is_route(scenes, route) and stack_at(story, route[route.size - 1]) is some(stack) {
+      every level in 0..stack.depth { route.has(stack.scene_at(level)) }
+    }
+  } by {
+    goal = route[route.size - 1]
+    is_one_push(story, goal)
+    if stack_at(story, goal) is some(held) {
+      prove every level in 0..held.depth { route.has(held.scene_at(level)) } by {
+        steps = held.depth - 1 - level
+        holds_an_ancestor(story, goal, held, level)
+        has_the_same_ancestors(story, parents, goal, steps)
+        dominators.no_ancestor_is_skipped(scenes, parents, levels, route, steps)
+      }
+    }
+  }
+}
