@@ -11,39 +11,58 @@ pub data BadCode {}
 
 pub type Code { pub readonly lengths: List<u8>, pub readonly words: List<u16> }
 
-// Returns a code that suits symbols that occur this often.
-pub fn Code.fit(counts: [Int]) -> Code {
+// Returns a code that's as short as any for symbols that occur this often.
+pub fn Code.fit(counts: [Int]) -> Code { Code.of(best_lengths(counts)) }
+
+// This is the package-merge algorithm. A shortcut to the limit on lengths can cost hundreds of bits
+// more or less when a count changes by one, which would hide what a phrase saves.
+fn best_lengths(counts: [Int]) -> List<u8> {
   require counts.size <= 1 << max_length
 
-  var weights = copy counts
-  loop {
-    lengths = best_lengths(weights)
-    if lengths.all(length => length <= max_length) { return Code.of(lengths) }
-
-    // Evening out the weights makes the tree shallower.
-    for edit weight in weights { weight = weight.ceil_div(2) }
-  }
-}
-
-fn best_lengths(weights: [Int]) -> List<u8> {
-  var lengths = List.filled(weights.size, u8(0))
-  var trees = Heap<(Int, List<Int>)>()  // Each has its total weight, and its symbols.
-  for symbol, weight in weights {
-    if weight > 0 { trees.push((weight, [symbol]), (a, b) => a < b) }
+  var lengths = List.filled(counts.size, u8(0)), used = List<Int>()
+  for symbol, count in counts {
+    if count > 0 { used.push(symbol) }
   }
 
-  while trees.pop((a, b) => a < b) is some((weight, symbols)) {
-    (other_weight, other_symbols) = trees.pop((a, b) => a < b) else {
-      if symbols is [only] { lengths[only] = 1 }
-      break
-    }
+  if used is [only] { lengths[only] = 1 }
+  if used.size < 2 { return lengths }
+  used.sort_by(symbol => counts[symbol])
+  weights = used.map(symbol => counts[symbol])
 
-    joined = symbols + other_symbols
-    for symbol in joined { lengths[symbol] += 1 }
-    trees.push((weight + other_weight, joined), (a, b) => a < b)
+  var rows = List<List<Item>>()
+  for _ in 0..min(max_length, used.size - 1) { rows.push(next_row(weights, rows.last() else [])) }
+
+  // Each time that a symbol is among the items taken, its word is a bit longer. Taking a package
+  // takes its two items from the row before.
+  var taken = 2 * used.size - 2
+  for row in reverse rows {
+    packages = row[..taken].count(item => item.is_package)
+    for symbol in used[..taken - packages] { lengths[symbol] += 1 }
+    taken = 2 * packages
   }
 
   lengths
+}
+
+// A symbol, or a package of two items.
+data Item { weight: Int, is_package: Bool }
+
+// Packs a row's items in pairs, and merges those with the symbols, lightest first.
+fn next_row(weights: [Int], row: [Item]) -> List<Item> {
+  var merged = List<Item>(), next = 0
+  merged.reserve(weights.size + row.size / 2)
+  for pair in 0..row.size / 2 {
+    weight = row[2 * pair].weight + row[2 * pair + 1].weight
+    while next < weights.size and weights[next] <= weight {
+      merged.push(Item { weight: weights[next], is_package: false })
+      next += 1
+    }
+
+    merged.push(Item { weight, is_package: true })
+  }
+
+  for weight in weights[next..] { merged.push(Item { weight, is_package: false }) }
+  merged
 }
 
 fn Code.of(take lengths: List<u8>) -> Code {

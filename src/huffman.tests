@@ -29,6 +29,40 @@ test "very uneven counts still give words that fit" {
   expect_round_trip(counts)
 }
 
+// The fewest bits for these counts, heaviest first, by trying every shape of tree. There are `room`
+// words of this length.
+fn fewest_bits(
+  counts: [Int],
+  length: Int,
+  room: Int,
+  edit known: Map<(Int, Int, Int), Int?>,
+) -> Int? {
+  if counts.is_empty() { return 0 }
+  if length > max_length or room == 0 { return none }
+  key = (counts.size, length, room)
+  if known.get(key) is some(answer) { return answer }
+
+  here =
+    fewest_bits(counts[1..], length, room - 1, edit known).map(rest => rest + counts[0] * length)
+  deeper = fewest_bits(counts, length + 1, min(2 * room, counts.size), edit known)
+  best = [here, deeper].filter_map(each => each).min()
+  known[key] = best
+  best
+}
+
+type Exponents = List<u8> where it.size <= 24
+
+test "no code is shorter" (exponents: Exponents) {
+  // Adding the powers of two up to 2^19 makes the limit on lengths matter.
+  counts = exponents.map(n => Int(n % 3) << (n % 20)) + List.filled_by(each(0, 20), n => 1 << n)
+  code = Code.fit(counts)
+  var total = 0, known = Map<(Int, Int, Int), Int?>()
+  for symbol, count in counts { total += count * code.lengths[symbol] }
+  expect total
+    == fewest_bits(counts.filter(count => count > 0).sorted().reversed(), 1, 2, edit known)
+  expect_round_trip(counts)
+}
+
 test "a table with too many words or symbols is refused" {
   var three_short_words = bits.reader([0x11, 0x10]), long_gap = bits.reader([0x0f, 0x80])
   expect Decoder.read(edit three_short_words, 3) fails BadCode {}
