@@ -9,10 +9,10 @@
 - **What counts as memory?** All that changes as the player moves: the text and prefaces that it
   holds, and its bookkeeping for them. The packed script, which is only read, and its code tables
   aren't counted.
-- **When is "the total shrinks" judged?** When each phrase is lifted, it has to save a byte under the
-  Huffman codes then in use. A round of lifts is then kept only if the real file, with new codes, is
-  smaller too. Phrases that later ones leave idle are dropped by an estimate, so a few that remain
-  may no longer pay for themselves.
+- **What is "the total shrinks" measured against?** The finished file, written again without that
+  one phrase and with new Huffman codes. Its copies are replaced in two ways, by plain bytes and by
+  the phrase's own tokens, and the file has to be a whole byte longer both times. It isn't measured
+  against packing again from scratch, so a file with other phrases, or fewer, may still be smaller.
 
 ## Rules that must always hold
 1. Every scene unpacks to its exact text by any route, including routes with loops.
@@ -25,7 +25,8 @@
 
 ## Other rules
 - A phrase has at least 4 bytes, and may start or end inside a word or a character.
-- Two scenes are rivals if neither dominates the other.
+- Two scenes are rivals if neither dominates the other. A phrase is lifted for rivals, and stays if
+  it still pays and is copied at least twice, even when its remaining copies aren't in rivals.
 - A scene's text is kept in memory only if another scene copies from it.
 - The least limit that a story can meet is the most, over its scenes, of the scene's size plus 16
   bytes for it and for each of its dominators. A refusal names that scene and that number.

@@ -14,6 +14,17 @@ pub type Code { pub readonly lengths: List<u8>, pub readonly words: List<u16> }
 // Returns a code that's as short as any for symbols that occur this often.
 pub fn Code.fit(counts: [Int]) -> Code { Code.of(best_lengths(counts)) }
 
+// How many bits that code's table takes, and how many the symbols do.
+pub data Cost { table: Int, words: Int }
+
+pub fn Cost.of(counts: [Int]) -> Cost {
+  lengths = best_lengths(counts)
+  var cost = Cost { table: 0, words: 0 }
+  put_table(lengths, (_, width) => cost.table += width)
+  for symbol, count in counts { cost.words += count * lengths[symbol] }
+  cost
+}
+
 // This is the package-merge algorithm. A shortcut to the limit on lengths can cost hundreds of bits
 // more or less when a count changes by one, which would hide what a phrase saves.
 fn best_lengths(counts: [Int]) -> List<u8> {
@@ -80,17 +91,21 @@ fn Code.of(take lengths: List<u8>) -> Code {
   Code { lengths, words }
 }
 
-// Writes each length in 4 bits. A 0 is followed by 5 bits that count the further zeros after it.
 pub fn Code.write(self, edit out: bits.Writer) {
+  put_table(@lengths, (value, width) => out.put(value, width))
+}
+
+// Writes each length in 4 bits. A 0 is followed by 5 bits that count the further zeros after it.
+fn put_table(lengths: [u8], put: fn(Int, Int)) {
   var symbol = 0
-  while symbol < @lengths.size {
-    length = @lengths[symbol]
-    out.put(length, length_bits)
+  while symbol < lengths.size {
+    length = lengths[symbol]
+    put(length, length_bits)
     symbol += 1
     if length == 0 {
-      ahead = @lengths[symbol..].first_items((1 << gap_bits) - 1)
+      ahead = lengths[symbol..].first_items((1 << gap_bits) - 1)
       gap = ahead.find_where(next => next != 0) else ahead.size
-      out.put(gap, gap_bits)
+      put(gap, gap_bits)
       symbol += gap
     }
   }

@@ -7,12 +7,9 @@ import ./budget { Budget }
 import ./dominators { Tree }
 import ./draft { Draft, Spot }
 import ./layout { entry_overhead, text_entry }
-import ./plan { Block, Entry, Reference, Source }
+import ./plan { Block, Entry, Reference, Source, least_saving }
 import ./repeats { Repeat, Repeats }
 import ./writer { Codebook }
-
-// A lift has to save a whole byte, so that the file shrinks wherever its padding falls.
-const least_saving = 8
 
 // How many of a repeat's occurrences an estimate looks at.
 const sample_size = 8

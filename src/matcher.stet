@@ -6,10 +6,8 @@
 import parallel
 import ./dominators { Tree }
 import ./layout { text_entry }
-import ./plan { Block, Reference, Source }
+import ./plan { Block, Reference, Source, shortest_copy }
 import ./writer { Codebook }
-
-const shortest_copy = 4
 
 // A copy this long is taken at once, which keeps repetitive text from taking quadratic time.
 const long_copy = 96

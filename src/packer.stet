@@ -8,6 +8,7 @@ import ./lifter
 import ./matcher
 import ./plan { Block }
 import ./prefaces
+import ./pruner
 import ./repeats { Repeats }
 import ./script { Scene }
 import ./unpacker { is_faithful, needs }
@@ -18,6 +19,7 @@ const polishing_rounds = 3
 
 pub data Packing {
   file: List<u8>,
+  blocks: List<Block>,
   memory: Int,         // The most that any route needs.
   fullest_scene: Int,  // A scene at which it's needed.
   phrase_count: Int,
@@ -54,6 +56,13 @@ pub fn pack(scenes: [Scene], memory_limit: Int = layout.max_memory) -> Packing {
   // Prefaces never make the file larger.
   claim if succeeds { result.file.size <= result.unlifted_size }
 
+  // The phrases that are weighed are the ones in the file.
+  claim if succeeds {
+    dominators.find(scenes) returns tree
+      and result.file == writer.write(scenes, result.blocks, tree)
+      and pruner.every_phrase_pays(scenes, result.blocks, tree)
+  }
+
   tree = dominators.find(scenes)
   (neediest, least_memory) = plan.fullest_scene(plan.plain_blocks(scenes), tree)
   if least_memory > memory_limit {
@@ -63,9 +72,9 @@ pub fn pack(scenes: [Scene], memory_limit: Int = layout.max_memory) -> Packing {
   found = repeats.find(scenes)
   job = Job { scenes, tree, repeats: found, memory_limit }
   starts = job.starting_points(least_memory)
-  unlifted = smallest(starts)
+  unlifted = job.finished(smallest(starts).blocks)
   results = parallel.map(starts, start => job.lift(start))
-  lifted = smallest(results)
+  lifted = job.finished(smallest(results).blocks)
   best = if lifted.file.size < unlifted.file.size { lifted } else { unlifted }
   phrase_count = best.phrase_count()
   Version { blocks, file } = best
@@ -75,7 +84,7 @@ pub fn pack(scenes: [Scene], memory_limit: Int = layout.max_memory) -> Packing {
     panic("the packed script doesn't unpack as it should")
   }
 
-  Packing { file, memory, fullest_scene, phrase_count, unlifted_size: unlifted.file.size }
+  Packing { file, blocks, memory, fullest_scene, phrase_count, unlifted_size: unlifted.file.size }
 }
 
 type Job { scenes: [Scene], tree: read Tree, repeats: read Repeats, memory_limit: Int }
@@ -150,6 +159,15 @@ fn Job.lift(self, take start: Version) -> Version {
   }
 
   best
+}
+
+// Nothing may change the blocks after this, since that would change what each phrase saves.
+fn Job.finished(self, take blocks: List<Block>) -> Version {
+  claim result.file == writer.write(@scenes, result.blocks, @tree)
+  claim pruner.every_phrase_pays(@scenes, result.blocks, @tree)
+
+  pruner.prune(@scenes, edit blocks, @tree)
+  @written(blocks)
 }
 
 // Tidies the prefaces and matches everything again, with better codes each time, while that helps.

@@ -72,6 +72,51 @@ test "there are prefaces only if they make the file smaller" (seed: Int, count: 
   expect (packing.phrase_count > 0) == (packing.file.size < packing.unlifted_size)
 }
 
+// The blocks with one phrase taken out, and plain bytes wherever it was copied.
+fn without_phrase(blocks: [Block], home: Int, number: Int) -> List<Block> {
+  var rest = copy blocks
+  rest[home].entries.remove(number)
+  for edit block in rest {
+    for edit entry in block.entries {
+      entry.references.retain(each => (each.source.scene, each.source.entry) != (home, number))
+      for edit reference in entry.references {
+        if reference.source.scene == home and reference.source.entry > number {
+          reference.source.entry -= 1
+        }
+      }
+    }
+  }
+
+  rest
+}
+
+fn expect_every_phrase_to_pay(scenes: [Scene], packing: Packing) {
+  tree = dominators.find(scenes)
+  sources = packing.blocks
+    .flat_map(block => block.entries)
+    .flat_map(entry => entry.references)
+    .map(each => each.source)
+  for home, block in packing.blocks {
+    for number in 1..block.entries.size {
+      expect sources.count(source => (source.scene, source.entry) == (home, number)) >= 2
+      expect writer.write(scenes, without_phrase(packing.blocks, home, number), tree).size
+        > packing.file.size
+    }
+  }
+}
+
+type LargerCount = Int where 1 <= it <= 60
+
+test "the file is larger without any one of its phrases" (
+  seed: Int,
+  count: LargerCount,
+  spare: u16?,
+) {
+  scenes = random_story(seed, count)
+  limit = spare.map(bytes => least_memory(scenes) + bytes) else layout.max_memory
+  expect_every_phrase_to_pay(scenes, pack(scenes, limit))
+}
+
 test "under a tight limit, a dominator's text makes way for a better preface" {
   // The first branch quotes the start once, but all ten share the speech.
   opening = "Quickly, seven jumpy zebras wove by the fog (10:45, 36 km).\n"

@@ -3,6 +3,11 @@ import ./dominators { Tree }
 import ./layout { entry_overhead, frame_overhead, text_entry }
 import ./script { Scene }
 
+pub const shortest_copy = 4
+
+// A phrase has to save a whole byte, so that the file shrinks wherever its padding falls.
+pub const least_saving = 8
+
 // An entry that can be copied from, which belongs to the scene at this level of the tree.
 pub data Source { scene: Int, level: Int, entry: Int, size: Int }
 

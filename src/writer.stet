@@ -5,7 +5,7 @@ import leb128
 import cursor/bits
 import ./buckets
 import ./dominators { Tree }
-import ./huffman { Code }
+import ./huffman { Code, Cost }
 import ./layout { Alphabet }
 import ./plan { Block, Entry, Reference, Source }
 import ./script { Scene }
@@ -198,6 +198,76 @@ Meter is Sink {
   fn plain(edit self, _value: Int, width: Int) { @total += width }
 }
 
+// Works out exactly how a change to the blocks would alter the size of the file that `write` makes,
+// with its new codes and its index.
+pub type Ledger { scene_count: Int, pub readonly tally: Tally, costs: List<Cost> }
+
+// The blocks' symbols and plain bits. Each one that's put here counts `times` times.
+pub type Tally { counts: List<List<Int>>, plain_bits: Int = 0, times: Int = 1 }
+
+Tally is Sink {
+  fn symbol(edit self, alphabet: Alphabet, symbol: Int) { @counts[Int(alphabet)][symbol] += @times }
+  fn plain(edit self, _value: Int, width: Int) { @plain_bits += @times * width }
+}
+
+pub fn Ledger.of(scenes: [Scene], blocks: [Block], tree: Tree) -> Ledger {
+  var tally = Tally { counts: Alphabet.all.map(each => List.filled(each.symbol_count, 0)) }
+  for scene, block in blocks {
+    put_block(edit tally, scene, scenes[scene].choices, block, tree)
+  }
+
+  costs = tally.counts.map(counts => Cost.of(counts))
+  Ledger { scene_count: scenes.size, tally, costs }
+}
+
+// How many bits longer the file would be with this tally.
+pub fn Ledger.growth(self, changed: Tally) -> Int {
+  @bits(@costs_of(changed), changed.plain_bits) - @bits(@costs, @tally.plain_bits)
+}
+
+pub fn Ledger.update(edit self, take changed: Tally) {
+  @costs = @costs_of(changed)
+  @tally = changed
+}
+
+fn Ledger.costs_of(self, changed: Tally) -> List<Cost> {
+  List.filled_by(@costs.size, at => {
+    if changed.counts[at] == @tally.counts[at] { @costs[at] } else { Cost.of(changed.counts[at]) }
+  })
+}
+
+// This leaves out the header and the names, which a change to the blocks doesn't touch.
+fn Ledger.bits(self, costs: [Cost], plain_bits: Int) -> Int {
+  block_bits = costs.sum(cost => cost.words) + plain_bits
+  costs.sum(cost => cost.table) + (@scene_count + 1) * index_width_for(block_bits) + block_bits
+}
+
+// Makes a number one less, in this many of the places where it's written.
+pub fn Tally.count_down(edit self, alphabet: Alphabet, number: Int, places: Int) {
+  @times = -places
+  put_number(edit self, alphabet, number)
+  @times = places
+  put_number(edit self, alphabet, number - 1)
+}
+
+// Here and below, `times` is negative to take something away.
+pub fn Tally.add_bytes(edit self, bytes: [u8], times: Int) {
+  @times = times
+  for byte in bytes { @symbol(:token, byte) }
+}
+
+pub fn Tally.add_reference(edit self, reference: Reference, level: Int, times: Int) {
+  @times = times
+  put_reference(edit self, reference, level)
+}
+
+pub fn Tally.add_phrase(edit self, phrase: Entry, level: Int, times: Int) {
+  @times = times
+  put_entry(edit self, :phrase_size, phrase, level)
+}
+
+fn index_width_for(block_bits: Int) -> Int { u64(block_bits).bit_width() }
+
 type Output { codebook: read Codebook, out: bits.Writer }
 
 Output is Sink {
@@ -224,7 +294,7 @@ pub fn write_with(codebook: Codebook, scenes: [Scene], blocks: [Block], tree: Tr
     index.push(meter.total)
   }
 
-  index_width = u64(meter.total).bit_width()
+  index_width = index_width_for(meter.total)
   var header = List.filled(layout.header_size, u8(0))
   header[..layout.magic.size].copy_from(layout.magic)
   header.store_le32(layout.scene_count_at, u32(scenes.size))

@@ -76,7 +76,7 @@ for limit, share in [(None, 0.35), (16384, 0.42)]:
     size, saved = check(texts, choices, limit)
     assert size < share * sum(map(len, texts)) and saved > size / 10, (limit, size, saved)
     script, frames = reference.read(Path("packed").read_bytes())
-    assert script == Path("story").read_bytes()
+    assert script == Path("story").read_bytes() and reference.fewest_uses(frames) >= 2
 
 # A line of 100,000 scenes, each of which can also go a long way back.
 count = 100_000

@@ -6,7 +6,7 @@ import pathlib
 import re
 import struct
 import zlib
-from collections import namedtuple
+from collections import Counter, namedtuple
 
 FORMAT = (pathlib.Path(__file__).parent.parent / "FORMAT.md").read_text()
 ALPHABETS = re.findall(r"^\| `(\w+)` \| (\d+) \|$", FORMAT, re.MULTILINE)
@@ -140,3 +140,9 @@ def read(file):
         targets = "".join(f" {names[choice]}" for choice in frame.choices)
         script += f"== {name}{' ->' if targets else ''}{targets}\n".encode() + frame.entries[0]
     return script, frames
+
+
+def fewest_uses(frames):
+    """How often the least used phrase is copied."""
+    uses = Counter((copy.scene, copy.entry) for frame in frames for copy in frame.copies)
+    return min(uses[frame.scene, entry] for frame in frames for entry in range(1, len(frame.entries)))
