@@ -90,6 +90,17 @@ test "a wrong choice or a wrong file is refused" with scenarios {
   })
 }
 
+test "a damaged file is refused before anything is printed" with scenarios {
+  with_tool(() => {
+    file = read_file_bytes("old") else panic("nothing was written")
+    write_file("cut", file[..file.size - 1])
+    for command in ["play", "unpack", "inspect"] {
+      expect run_command("{command} cut")
+        == refusal(1, "the packed script is damaged: its checksum is wrong")
+    }
+  })
+}
+
 test "whatever fails, the output is the old one or the new one" with scenarios {
   with_tool(() => check_all_or_nothing("pack story -o old", reads: ["unpack old"]))
 }

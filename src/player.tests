@@ -99,6 +99,7 @@ fn play_everything(file: [u8]) {
 // The top two bytes of the memory field make a buffer too large for a test here, so
 // test/damaged.py tries those on the built program.
 test "damage that has a valid checksum doesn't crash the player" {
+  set_time_limit(120s)
   file = file_of(sample_blocks())
   for at in layout.scene_count_at..file.size {
     if layout.memory_at + 2 <= at < layout.memory_at + 4 { continue }

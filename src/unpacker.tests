@@ -1,5 +1,7 @@
+import random
 import ./layout
 import ./plan
+import ./report
 import ./writer
 
 const frozen_file: [u8] = embed "../test/frozen/maze.pack"
@@ -48,4 +50,33 @@ test "damage that has a valid checksum doesn't crash it" {
 
 test "a file that was packed in the past still unpacks" {
   expect script.render(unpack(frozen_file).scenes) == frozen_story
+}
+
+// The edits leave alone the top two bytes of the memory field, which test/damaged.py tries.
+test "a forged file with prefaces is refused, or is the same by any route" (seed: Int) {
+  set_time_limit(120s)
+  var rng = random.new(seed)
+  for _ in 0..20 {
+    var file = copy frozen_file
+    for _ in 0..rng.between(1, 3) {
+      at = rng.between(layout.scene_count_at, file.size - 1)
+      if not (layout.memory_at + 2 <= at < layout.memory_at + 4) {
+        file[at] ^= u8(1) << rng.below(8)
+      }
+    }
+
+    writer.seal(edit file)
+    unpacked = unpack(file) catch _ { continue }
+    expect not script.render(unpacked.scenes).is_empty() and not report.listing(unpacked).is_empty()
+
+    story = packed.open(file)
+    var player = Player.start(story)
+    for _ in 0..50 {
+      scene = unpacked.scenes[player.scene()]
+      expect player.text() == scene.text
+      expect player.memory_used() == unpacked.visits[player.scene()].memory
+      if scene.choices.is_empty() { break }
+      expect player.choose(rng.below(scene.choices.size))
+    }
+  }
 }

@@ -78,6 +78,11 @@ for limit, share in [(None, 0.35), (16384, 0.42)]:
     script, frames = reference.read(Path("packed").read_bytes())
     assert script == Path("story").read_bytes() and reference.fewest_uses(frames) >= 2
 
+# The work is spread over the cores, but the file is always the same.
+first = Path("packed").read_bytes()
+run("pack", "story", "-o", "packed", "--memory", "16384")
+assert Path("packed").read_bytes() == first
+
 # A line of 100,000 scenes, each of which can also go a long way back.
 count = 100_000
 check(
