@@ -136,10 +136,7 @@ pub fn Decoder.read(edit input: bits.Reader, symbol_count: Int) -> Decoder {
 
   var counts = [u16(0); max_length + 1], symbols = List<u16>()
   var free_words = 1 << max_length  // A short word uses up all the longest ones that start with it.
-  for length in 1..max_length + 1 {
-    invariant counts.sum() == symbols.size
-    invariant every longer in length..=max_length { counts[longer] == 0 }
-
+  for length in 1..=max_length {
     shorter = symbols.size
     for symbol, own_length in lengths {
       invariant shorter <= symbols.size <= shorter + symbol

@@ -70,7 +70,6 @@ fn play(file: [u8], choices: [Choice]) fails packed.Damaged | NoSuchChoice | io.
   var player = Player.start(story)
   io.write_stdout(player.text())
   for index, choice in choices {
-    invariant player.story == story and player.is_at_a_scene()
     invariant every scenes: List<Scene> {
       if tells(story, scenes) {
         script.scene_after(scenes, choices[..index]) == player.scene()
@@ -78,7 +77,6 @@ fn play(file: [u8], choices: [Choice]) fails packed.Damaged | NoSuchChoice | io.
       }
     }
 
-    prove choices[..index + 1][..index] == choices[..index]
     if not player.choose(choice - 1) { fail NoSuchChoice { step: index + 1, choice } }
     io.write_stdout(player.text())
   }

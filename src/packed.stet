@@ -137,7 +137,6 @@ pub fn Packed.choices(self, head: Head) -> List<Int> fails Damaged {
   var input = copy head.choices, choices = List<Int>()
   for index in 0..head.choice_count {
     invariant @input_after(head, index) == input and choices.size == index
-    invariant every earlier, next in choices { @choice_at(head, earlier) == next }
 
     link = @next_choice(head, input) else fail :scene(head.scene)
     choices.push(link.to)
@@ -158,7 +157,6 @@ pub fn Packed.choice(self, head: Head, index: Int) -> Int? fails Damaged {
   for seen in 0..head.choice_count {
     invariant @input_after(head, seen) == input and not (0 <= index < seen)
 
-    prove @choice_at(head, seen) == @next_choice(head, input)?.to
     link = @next_choice(head, input) else fail :scene(head.scene)
     if seen == index { return link.to }
     input = link.rest

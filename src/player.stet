@@ -18,7 +18,6 @@ pub fn Player.start(story: Packed) -> Player fails Damaged {
     result.story == story and result.is_at_a_scene() and result.scene() == 0
   }
 
-  proof expected.is_one_push(story, 0)
   head = story.head(0)
   var stack = Stack.new(story.memory)
   stack.push(story, head) catch _ { fail :scene(0) }
@@ -104,8 +103,6 @@ fn make_way(edit stack: Stack, story: Packed, from: Head, to: Head) {
     stack.pop_to(depth)
     proof if depth > 0 {
       expected.popping_goes_back(story, from.scene, old stack, stack)
-    } else if expected.empty(story) is some(empty) {
-      (old stack).rests_on_only_one(empty, stack)
     }
   } else if not from.is_kept {
     stack.drop_text()

@@ -6,8 +6,8 @@
 part proofs/stack
 
 import ./entries
-import ./frames { Frame, Frames, are_frames, base_of, field_of, has_frame, frame_at, is_frame }
-import ./frames { end_field, scene_field, slot_count_field, start_of }
+import ./frames { Frame, Frames, are_frames, base_of, field_of }
+import ./frames { end_field, scene_field, slot_count_field }
 import ./layout { frame_overhead }
 import ./packed { BadField, Head, Packed }
 
@@ -146,7 +146,6 @@ pub fn Stack.pop_to(edit self, depth: Size) {
   @memory[start..@free_start].fill(0)
   @memory[@free_end..end].fill(0)
   (@free_start, @free_end, @depth) = (start, end, depth)
-  prove @memory[..start] == (old @memory)[..start], @memory[end..] == (old @memory)[end..]
 }
 
 // Leaves the top frame with a text of no bytes.

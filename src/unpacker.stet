@@ -44,7 +44,6 @@ fn read_outline(story: Packed) -> List<Scene> fails Damaged {
   var outline = List<Scene>()
   for number in 0..story.scene_count {
     invariant outline.size == number
-    invariant every earlier, scene in outline { is_outline(story, earlier, scene) }
 
     outline.push(Scene { name: names[number], choices: story.choices(story.head(number)) })
   }
@@ -65,7 +64,6 @@ fn visit_all(story: Packed, order: [Int]) -> List<Visit> fails Damaged {
 
   var player = Player.start(story), visits: List<Visit?> = List.filled(story.scene_count, none)
   for scene in order {
-    invariant player.story == story and player.is_at_a_scene() and visits.size == story.scene_count
     invariant every number, seen in visits {
       if seen is some(visit) { is_visit(story, number, visit) }
     }

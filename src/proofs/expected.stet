@@ -29,7 +29,6 @@ pub proof fn is_one_push(story: Packed, scene: Int) {
   if story.head_of(scene) is some(head) {
     any_bound_will_do(story, head.parent, 1 << 32, (1 << 32) - 1)
     any_bound_will_do(story, head.parent, (1 << 32) - 1, 1 << 32)
-    prove stack_at(story, head.parent) == stack_within(story, head.parent, (1 << 32) - 1)
   }
 }
 
@@ -60,16 +59,13 @@ pub proof fn rests_on_ancestors(story: Packed, scene: Int, stack: Stack, steps: 
   is_tidy(story, scene, stack)
   if steps > 1
       and story.head_of(scene) is some(head)
-      and stack_at(story, head.parent) is some(middle)
-      and stack_after(story, head.parent) is some(below)
-      and stack_after(story, story.ancestor(head.parent, steps - 1)) is some(lower) {
-    rests_on_ancestors(story, head.parent, middle, steps - 1)
-    below.still_rests_on(middle, lower)
-    stack.rests_on_what_is_under(below, lower)
-  } else if steps > 1
-      and story.head_of(scene) is some(head)
       and stack_at(story, head.parent) is some(middle) {
     rests_on_ancestors(story, head.parent, middle, steps - 1)
+    if stack_after(story, head.parent) is some(below)
+        and stack_after(story, story.ancestor(head.parent, steps - 1)) is some(lower) {
+      below.still_rests_on(middle, lower)
+      stack.rests_on_what_is_under(below, lower)
+    }
   }
 }
 
@@ -77,7 +73,6 @@ pub proof fn holds_an_ancestor(story: Packed, scene: Int, stack: Stack, level: I
   require stack_at(story, scene) == stack, 0 <= level < stack.depth
   claim stack.scene_at(level) == story.ancestor(scene, stack.depth - 1 - level)
 
-  is_tidy(story, scene, stack)
   steps = stack.depth - 1 - level
   above = story.ancestor(scene, steps)
   if steps > 0 {
@@ -93,12 +88,10 @@ pub proof fn holds_every_ancestor(story: Packed, scene: Int, stack: Stack, steps
   require stack_at(story, scene) == stack
   claim stack.holds(story.ancestor(scene, steps))
 
-  is_tidy(story, scene, stack)
   level = max(stack.depth - 1 - max(steps, 0), 0)
   holds_an_ancestor(story, scene, stack, level)
   stops_at_the_start(story, scene, stack, steps)
   stops_at_the_start(story, scene, stack, stack.depth - 1)
-  prove stack.scene_at(level) == story.ancestor(scene, steps)
 }
 
 proof fn stops_at_the_start(story: Packed, scene: Int, stack: Stack, steps: Int) {
@@ -107,7 +100,6 @@ proof fn stops_at_the_start(story: Packed, scene: Int, stack: Stack, steps: Int)
   decreases stack.depth
 
   is_one_push(story, scene)
-  is_tidy(story, scene, stack)
   if scene != 0
       and story.head_of(scene) is some(head)
       and stack_at(story, head.parent) is some(lower) {
@@ -177,17 +169,17 @@ pub proof fn one_visit_is_enough(
     }
   }
 
-  prove dominators.keeps_parents(scenes, parents, levels)
   prove every route: List<Int> {
     if is_route(scenes, route) and stack_at(story, route[route.size - 1]) is some(stack) {
       every level in 0..stack.depth { route.has(stack.scene_at(level)) }
     }
   } by {
     goal = route[route.size - 1]
-    is_one_push(story, goal)
     if stack_at(story, goal) is some(held) {
       prove every level in 0..held.depth { route.has(held.scene_at(level)) } by {
         steps = held.depth - 1 - level
+
+        // The frame is an ancestor's in the file, which makes it one in the tree that was checked.
         holds_an_ancestor(story, goal, held, level)
         has_the_same_ancestors(story, parents, goal, steps)
         dominators.no_ancestor_is_skipped(scenes, parents, levels, route, steps)

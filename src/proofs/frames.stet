@@ -27,14 +27,7 @@ pub proof fn frame_is_added(
   claim are_frames(contents, records, depth + 1)
 
   lower_records_stay(lower_records, records, depth)
-  prove base_of(records, depth + 1) == contents.size
-  prove every level in 0..depth { has_frame(contents, records, level) } by {
-    prove has_frame(lower_contents, lower_records, level)
-    prove frame_at(contents, records, level) == frame_at(lower_contents, lower_records, level)
-  }
-
-  prove frame_at(contents, records, depth) == contents[lower_contents.size..]
-  prove has_frame(contents, records, depth)
+  prove every level in 0..depth { has_frame(contents, records, level) }
 }
 
 pub proof fn lower_frames_stay(contents: [u8], records: [u8], depth: Int, count: Int) {
@@ -45,23 +38,10 @@ pub proof fn lower_frames_stay(contents: [u8], records: [u8], depth: Int, count:
     records[records.size - count * frame_overhead..],
     count,
   )
-
-  prove base_of(records, count) <= contents.size
-
-  lower_contents = contents[..base_of(records, count)]
-  lower_records = records[records.size - count * frame_overhead..]
-  lower_records_stay(lower_records, records, count)
-  prove every level in 0..count { has_frame(lower_contents, lower_records, level) } by {
-    prove has_frame(contents, records, level)
-    prove frame_at(contents, records, level) == frame_at(lower_contents, lower_records, level)
-  }
 }
 
 pub proof fn text_can_go(bytes: [u8], slot_count: Int) {
   require is_frame(bytes, slot_count), slot_count > 0
   claim start_of(bytes, slot_count - 1) <= bytes.size
   claim is_frame(bytes[..start_of(bytes, slot_count - 1)], slot_count)
-
-  end = start_of(bytes, slot_count - 1)
-  prove every slot in 0..slot_count { start_of(bytes[..end], slot) == start_of(bytes, slot) }
 }

@@ -11,15 +11,10 @@ pub proof fn Stack.still_rests_on(self, before: Stack, lower: Stack) {
   claim @rests_on(lower)
 
   frames.lower_records_stay(lower.records(), before.records(), lower.depth)
-  prove lower.free_start <= base_of(before.records(), @depth - 1)
 }
 
 pub proof fn Stack.rests_on_only_one(self, one: Stack, other: Stack) {
   require @rests_on(one), @rests_on(other), one.depth == other.depth
   require one.is_clean(), other.is_clean()
   claim one == other
-
-  prove one.records() == other.records()
-  prove one.free_start == other.free_start, one.free_end == other.free_end
-  prove every at in 0..one.memory.size { one.memory[at] == other.memory[at] }
 }
