@@ -7,6 +7,9 @@ import ./stack { Stack }
 pub type Player { pub readonly story: read Packed, pub readonly stack: Stack, head: Head }
   claim @story.head_of(@head.scene) == @head
 
+  // No route takes more memory than the file's header says.
+  claim @stack.memory.size == @story.memory
+
   // Every byte of the player's memory at a scene is the same by any route, in any file.
   claim @stack.depth == 0 or stack_at(@story, @head.scene) == @stack
 
@@ -94,6 +97,7 @@ pub fn Player.enter(edit self, scene: Int) fails Damaged {
 fn make_way(edit stack: Stack, story: Packed, from: Head, to: Head) {
   require stack.depth > 0
   proved require stack_at(story, from.scene) == stack, story.head_of(from.scene) == from
+  claim stack.memory.size == (old stack).memory.size
   claim succeeds == (to.scene == 0 or (old stack).holds(to.parent))
   claim if succeeds { expected.stack_below(story, to) == stack }
 

@@ -104,6 +104,7 @@ pub fn Stack.used(self) -> Int { @memory.size - (@free_end - @free_start) }
 pub fn Stack.push(edit self, story: Packed, head: Head) {
   claim never panics
   claim terminates
+  claim @memory.size == old @memory.size
   claim if succeeds { @is_pushed_on(old self, head.scene) }
 
   start = @free_start
