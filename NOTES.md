@@ -7,8 +7,8 @@
   to lifting. Here it bounds everything: the player drops some scenes' text once it's been shown,
   and nothing copies from those. A limit is refused only if it's too small even then.
 - **What counts as memory?** All that changes as the player moves: the text and prefaces that it
-  holds, and its bookkeeping for them. The packed script, which is only read, and its code tables
-  aren't counted.
+  holds, and its bookkeeping for them. The packed script, which is only read, its code tables and
+  the player's few fixed variables aren't counted.
 - **What is "the total shrinks" measured against?** The finished file, written again without that
   one phrase and with new Huffman codes. Its copies are replaced in two ways, by plain bytes and by
   the phrase's own tokens, and the file has to be a whole byte longer both times. It isn't measured
@@ -22,6 +22,7 @@
 4. A phrase is lifted only if the total shrinks and the memory limit still holds.
 5. A damaged packed script is refused, and doesn't crash the player.
 6. A run that fails leaves the script and any earlier packed script as they were.
+7. A packed script follows FORMAT.md, and one that was packed in the past still plays.
 
 ## Other rules
 - A phrase has at least 4 bytes, and may start or end inside a word or a character.
@@ -36,5 +37,7 @@
 - A script can be up to 1 GiB, since the format's sizes have 32 bits.
 - `unpack` gives back every name, choice and text, but not a byte-order mark, blank lines before the
   first heading, or a heading's own spacing and line ending.
+- `play` only notices damage behind a forged checksum if it can't unpack a scene on its route.
+  `unpack` and `inspect` also refuse such a file if its dominators or its memory are wrong.
 - `pack` refuses to write over its own script.
 - `play` prints the scenes as far as a choice that isn't there, and then fails.

@@ -10,7 +10,7 @@ Build it with `stet build -o storypack`.
     $ ./storypack pack examples/lighthouse.story -o lighthouse.pack
     story   6 scenes, 1,233 bytes of text
     packed  702 bytes
-    lifted  7 phrases, saving 80 bytes
+    lifted  7 phrases, saving 83 bytes
     memory  927 bytes at most, on reaching bell
 
     $ ./storypack pack examples/lighthouse.story -o lighthouse.pack --memory 512
@@ -37,39 +37,58 @@ text with `== `, write `\== `.
 src/player.stet is one that works in a single buffer of the reported size.
 
 ## Size and speed
-These are for 5,000 scenes that fork and merge, with 1,755 KB of English prose, on four cores. For
-comparison, `gzip -9` makes 576 KB of the whole script, but can't start at a scene.
+These are for the novel that test/large.py makes, on four cores. It has 5,000 scenes that fork and
+merge, with 1,637 KB of made-up words. For comparison, `gzip -9` makes 596 KB of the whole script,
+but can't start at a scene.
 
 | Memory limit | Memory needed | Packed | Without lifting | Time to pack |
 |-|-|-|-|-|
-| none | 282 KB | 518 KB | 629 KB | 3 s |
-| 65,536 | 65 KB | 557 KB | 658 KB | 5 s |
-| 16,384 | 16 KB | 625 KB | 714 KB | 4 s |
+| none | 164 KB | 431 KB | 593 KB | 4 s |
+| 65,536 | 51 KB | 428 KB | 610 KB | 7 s |
+| 16,384 | 16 KB | 492 KB | 670 KB | 5 s |
 
 The packer itself takes 70 to 250 times the script's size in memory. A script of 14 MB packs in
-about 45 s, and unpacks in 0.1 s.
+about 40 s, and unpacks in 0.3 s.
 
 ## How sure it is
-**Proved**
-- No route, with or without loops, reaches a scene without passing through every scene that's taken
-  to dominate it. The tree is checked on every run, and the proof is that this check is enough.
-- Reading a script, and opening a packed script's header and code tables, can't crash on any bytes,
-  short of running out of memory.
-- The player allocates nothing when it takes a choice.
-- The packed file is never larger than the version with no prefaces that its saving is measured from.
+**Checked on every run of `pack`,** before anything is written. It's proved that these aren't skipped.
+- Each choice leads to a scene whose nearest dominator is the scene being left, or dominates it.
+- The real player visits each scene once, and gets its exact name, choices and text.
+- The player's buffer is just the size that's reported and is within the limit, and the scene that
+  the report names fills it.
+- Each phrase in the file is copied at least twice, and the file would be a whole byte longer without
+  it. The sum that gives that length is only tested, against really writing the file.
 
-**Checked on every run of `pack`,** before anything is written. It's proved that this isn't skipped.
-- The real player unpacks every scene to its exact text, holding only that scene's dominators.
-- The most memory that it needs is just what's reported, and is within the limit.
+**Proved of any file that has passed those checks**
+- By any route, with or without loops, `play` prints each scene's exact text and nothing else. It
+  only fails if the printing does, or at a choice that the script doesn't have.
+- A copy only reads the scene's own frame or one that's held below it, and each of those belongs to
+  a scene that no route to this one can skip.
+- The file is no larger than the version with no prefaces that its saving is measured from.
+
+**Proved of any file at all,** even a damaged one with a forged checksum
+- `play` can't crash, short of running out of memory, and opening the file and each move come to an
+  end. A forged header can still make it reserve a buffer of up to 4 GiB.
+- Every byte of the player's buffer at a scene is the same by any route. The buffer is always the
+  size that the header gives, and taking a choice allocates nothing.
+
+It's also proved that reading a script can't crash on any bytes.
+
+**Where the proofs stop.** They run from the scenes that were read to the file's bytes, and from
+those bytes to what `play` prints. They're about this program's player, and not about FORMAT.md.
+Nothing is proved of how the packer searches, so a bug there would show as a worse file, or as a
+`pack` that stops and writes nothing.
 
 **Only tested**
-- A valid story does pack, at any limit down to the least that a refusal names.
-- A scene is the same by any route. The check above visits each scene once, and tests take long
-  random routes with loops.
+- A valid story does pack, at any limit down to the least that a refusal names, and always to the
+  same file.
+- Files follow FORMAT.md: test/reference.py is a second reader that shares no code with the program.
+  Both readers also unpack an older file, which is kept in test/frozen/.
 - Each single lift shrinks the file and keeps to the limit. Tests write and unpack the file after
   each one.
-- No dominator is missed, and each copy is from a scene that can't be skipped, against a plain search.
+- No dominator is missed, and every scene has a route, so some route needs all the reported memory.
 - A script is read as it's written, and `unpack` gives it back.
-- A damaged packed script is refused by its checksum, and one with a forged checksum doesn't crash the
-  player. A forged header can still ask for a buffer of up to 4 GiB.
-- A kill, a power cut or a failing disk leaves the old output or the new one.
+- A damaged packed script is refused by its checksum, and one with a forged checksum doesn't crash
+  `unpack` or `inspect`. The part of a buffer that isn't needed is never touched.
+- The file that was checked is the one that's saved. A kill, a power cut or a failing disk leaves the
+  old output or the new one.
