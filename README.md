@@ -37,7 +37,7 @@ text with `== `, write `\== `.
 src/player.stet is one that works in a single buffer of the reported size.
 
 ## Size and speed
-These are for the novel that test/large.py makes, on four cores. It has 5,000 scenes that fork and
+These are for the novel that test/large.py packs, on four cores. It has 5,000 scenes that fork and
 merge, with 1,637 KB of made-up words. For comparison, `gzip -9` makes 596 KB of the whole script,
 but can't start at a scene.
 

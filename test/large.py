@@ -1,14 +1,12 @@
 #!/usr/bin/env python3
 """Packs stories of real size, and of awkward shapes, with the built program."""
 import os
-import random
 import re
 import subprocess
 from pathlib import Path
 
 import reference
-
-rng = random.Random(1)
+from stories import noise, novel, render, rivals, rng
 
 
 def run(*arguments):
@@ -19,10 +17,7 @@ def run(*arguments):
 
 def check(texts, choices, limit=None):
     """Packs a story, plays a long route and unpacks it. Returns the size and what lifting saved."""
-    script = ""
-    for scene, text in enumerate(texts):
-        targets = "".join(f" s{target}" for target in choices[scene])
-        script += f"== s{scene}{' ->' if targets else ''}{targets}\n{text}"
+    script = render(texts, choices)
     with open("story", "w") as file:
         file.write(script)
 
@@ -39,36 +34,6 @@ def check(texts, choices, limit=None):
         expected.append(texts[scene])
     assert run("play", "packed", *route).stdout.decode() == "".join(expected)
     return os.path.getsize("packed"), int(re.search(r"saving (\d+)", report)[1])
-
-
-def noise(size):
-    return "".join(rng.choices("abcdefghijklmnopqrstuvwxyz", k=size))
-
-
-def rivals(texts):
-    return ["\n"] + [text + "\n" for text in texts], [range(1, len(texts) + 1)] + [[]] * len(texts)
-
-
-def novel(count):
-    """Chapters that fork and merge again. Some branches loop back to their fork."""
-    words = [noise(rng.randint(2, 9)) for _ in range(4000)]
-    weights = [1 / rank for rank in range(1, len(words) + 1)]
-    choices, fork = [[]], 0
-    while len(choices) < count:
-        tails = []
-        for _ in range(rng.randint(2, 4)):
-            tail = fork
-            for _ in range(rng.randint(1, 8)):
-                choices[tail].append(len(choices))
-                tail = len(choices)
-                choices.append([])
-            tails.append(tail)
-        choices[tails[0]].append(fork)
-        fork = len(choices)
-        choices.append([])
-        for tail in tails:
-            choices[tail].append(fork)
-    return [" ".join(rng.choices(words, weights, k=50)) + "\n" for _ in choices], choices
 
 
 texts, choices = novel(5000)
