@@ -1,0 +1,80 @@
+#!/usr/bin/env python3
+"""A story whose scenes are much alike has to pack about as fast as an ordinary novel does.
+
+Times are the processor's, and are only compared with each other, so a slow machine passes too.
+"""
+import functools
+import os
+import re
+import resource
+import subprocess
+from pathlib import Path
+
+from stories import noise, novel, render, rivals, rng
+
+# How many times as long as a novel a story may take, for each byte.
+SLOWEST = 3
+
+
+def run(*arguments):
+    return subprocess.run([os.environ["PROGRAM"], *arguments], capture_output=True, timeout=300)
+
+
+def seconds_per_mb(story, spare):
+    """Packs a story with this much more than the least memory, or with no limit if that's None."""
+    script = render(*story)
+    Path("story").write_text(script)
+    command = ["pack", "story", "-o", "packed"]
+    if spare is not None:
+        least = int(re.search(rb"at least (\d+)", run(*command, "--memory", "0").stderr)[1])
+        command += ["--memory", str(least + spare)]
+
+    before = resource.getrusage(resource.RUSAGE_CHILDREN).ru_utime
+    run(*command).check_returncode()
+    seconds = resource.getrusage(resource.RUSAGE_CHILDREN).ru_utime - before
+    assert run("unpack", "packed").stdout.decode() == script
+    return seconds / len(script) * 1e6
+
+
+NOVEL = novel(2000)
+usual_time = functools.cache(lambda spare: seconds_per_mb(NOVEL, spare))
+too_slow = []
+
+
+def check(name, story, spare):
+    ratio = seconds_per_mb(story, spare) / usual_time(spare)
+    print(f"{name}, with {spare} spare: {ratio:.1f} times a novel's time")
+    if ratio > SLOWEST:
+        too_slow.append(name)
+
+
+def edits(passage, count):
+    """Copies of the passage, each with a letter changed in two places."""
+    texts = []
+    for _ in range(count):
+        letters = list(passage)
+        for _ in range(2):
+            letters[rng.randrange(len(letters))] = noise(1)
+        texts.append("".join(letters))
+    return texts
+
+
+def excerpts(passage, count):
+    """Parts of the passage that all take in its middle."""
+    half = len(passage) // 2
+    return [passage[rng.randrange(half) : half + rng.randrange(half)] for _ in range(count)]
+
+
+def crowded_out(texts, passage):
+    """Rivals, and a far longer scene on another branch that has the passage and fills the memory."""
+    longest = passage + noise(len(passage)) + "\n"
+    count = len(texts)
+    choices = [[1, 2], [], range(3, count + 3)] + [[]] * count
+    return ["\n", longest, "\n"] + [text + "\n" for text in texts], choices
+
+
+check("1,500 edits of one scene", rivals(edits(noise(1500), 1500)), None)
+passage = noise(4000)
+check("2,000 excerpts with no room to lift", crowded_out(excerpts(passage, 2000), passage), 0)
+
+assert not too_slow, too_slow
