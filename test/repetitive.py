@@ -2,12 +2,14 @@
 """A story whose scenes are much alike has to pack about as fast as an ordinary novel does.
 
 Times are the processor's, and are only compared with each other, so a slow machine passes too.
+For a longer search, pass the number of rounds to draw.
 """
 import functools
 import os
 import re
 import resource
 import subprocess
+import sys
 from pathlib import Path
 
 from stories import noise, novel, render, rivals, rng
@@ -65,6 +67,25 @@ def excerpts(passage, count):
     return [passage[rng.randrange(half) : half + rng.randrange(half)] for _ in range(count)]
 
 
+def wordings(passage, count):
+    """Copies of the passage, with one of two words at each of twenty places."""
+    step = len(passage) // 20
+    parts = [(passage[at : at + step], [noise(5), noise(5)]) for at in range(0, len(passage), step)]
+    return ["".join(part + rng.choice(words) for part, words in parts) for _ in range(count)]
+
+
+def refrains(passage, count):
+    """Parts of a text that says one line over and over."""
+    line = passage[: rng.randint(20, 400)]
+    return excerpts(line * (2 * len(passage) // len(line)), count)
+
+
+def tree(texts):
+    """Each scene forks in two."""
+    forks = [range(2 * at + 1, min(2 * at + 3, len(texts))) for at in range(len(texts))]
+    return [text + "\n" for text in texts], forks
+
+
 def crowded_out(texts, passage):
     """Rivals, and a far longer scene on another branch that has the passage and fills the memory."""
     longest = passage + noise(len(passage)) + "\n"
@@ -76,5 +97,15 @@ def crowded_out(texts, passage):
 check("1,500 edits of one scene", rivals(edits(noise(1500), 1500)), None)
 passage = noise(4000)
 check("2,000 excerpts with no room to lift", crowded_out(excerpts(passage, 2000), passage), 0)
+
+# Each way of being alike, with any size of scene, shape of story and limit.
+for _ in range(int(sys.argv[1]) if len(sys.argv) > 1 else 2):
+    for likeness in [edits, excerpts, wordings, refrains]:
+        count = rng.randint(500, 3000)
+        passage = noise(2_000_000 // count)
+        texts = likeness(passage, count)
+        shapes = dict(rivals=rivals(texts), tree=tree(texts), crowded=crowded_out(texts, passage))
+        shape = rng.choice(list(shapes))
+        check(f"{count} {likeness.__name__}, {shape}", shapes[shape], rng.choice([None, 0, 4096]))
 
 assert not too_slow, too_slow
