@@ -26,6 +26,8 @@
 
 ## Other rules
 - A phrase has at least 4 bytes, and may start or end inside a word or a character.
+- A phrase of 32 bytes or more isn't tried if a longer one that starts with it is, and the two are
+  within an eighth of each other in both their size and how often they occur.
 - Two scenes are rivals if neither dominates the other. A phrase is lifted for rivals, and stays if
   it still pays and is copied at least twice, even when its remaining copies aren't in rivals.
 - A scene's text is kept in memory only if another scene copies from it.

@@ -4,6 +4,9 @@ import ./suffixes
 
 const shortest_phrase = 4
 
+// A repeat that's shorter than this is never left out in favor of another.
+const long_phrase = 32
+
 // A phrase that starts at each of the positions `order[first..first + count]`. It would lose one of
 // those if it were any longer at either end.
 pub data Repeat { first: u32, count: u32, size: u32 }
@@ -31,12 +34,12 @@ pub fn find(scenes: [Scene]) -> Repeats {
   }
 
   order = suffixes.sort(text, 256 + scenes.size)
-  all = maximal_repeats(text, order)
+  all = thinned(maximal_repeats(text, order))
   Repeats { all, starts, scene_at, order }
 }
 
 // Each run of sorted suffixes that share a prefix is a repeat. The runs nest, so a stack has the
-// ones that are still open.
+// ones that are still open, and a repeat is listed after the longer ones that start with it.
 fn maximal_repeats(text: [u32], order: [u32]) -> List<Repeat> {
   shared = suffixes.shared_sizes(text, order)
   var found = List<Repeat>(), open = List<(Int, u32)>()
@@ -62,4 +65,27 @@ fn maximal_repeats(text: [u32], order: [u32]) -> List<Repeat> {
   }
 
   found
+}
+
+// Many versions of one passage have a repeat from each place where they differ to each later one.
+// That's too many to price, so this leaves out those for which a longer one would do as well.
+fn thinned(all: [Repeat]) -> List<Repeat> {
+  // The stack has the repeats whose runs aren't inside another's yet, or else their stand-ins.
+  var kept = List<Repeat>(), outermost = List<Repeat>()
+  for repeat in all {
+    inside = outermost.partition_point(other => other.first < repeat.first)
+    stand_in = outermost[inside..].first_where(longer => longer.can_stand_for(repeat)) else repeat
+    if stand_in == repeat { kept.push(repeat) }
+    outermost.truncate(inside)
+    outermost.push(stand_in)
+  }
+
+  kept
+}
+
+// Whether this is within an eighth of a repeat that it starts with, in both its size and its count.
+fn Repeat.can_stand_for(self, shorter: Repeat) -> Bool {
+  shorter.size >= long_phrase
+    and @size - shorter.size <= shorter.size / 8
+    and shorter.count - @count <= shorter.count / 8
 }

@@ -1,3 +1,5 @@
+import random
+
 // Each repeat's text, and how often it occurs.
 fn phrases(texts: [List<u8>]) -> List<(List<u8>, Int)> {
   repeats = find(texts.map(text => Scene { name: "", text }))
@@ -45,4 +47,28 @@ test "it finds just what a plain search does" (first: List<Bool>, second: List<B
   }
 
   expect phrases(texts) == expected.sorted()
+}
+
+// Each text is the start of one passage, whose bytes all differ.
+fn openings(sizes: [Int]) -> List<List<u8>> {
+  sizes.map(size => List.filled_by(size, at => u8(at)))
+}
+
+test "a phrase is only left out for a longer one that's nearly the same" (seed: Int) {
+  var rng = random.new(seed)
+  sizes = List.filled_by(rng.between(2, 60), _ => rng.between(4, 100))
+  texts = openings(sizes)
+  found = phrases(texts)
+  for text in texts {
+    count = count_in(texts, text)
+    if count < 2 or found.has((text, count)) { continue }
+    expect text.size >= 32 and found.any(((longer, its_count)) => {
+      longer.starts_with(text) and 8 * longer.size <= 9 * text.size and 8 * its_count >= 7 * count
+    })
+  }
+}
+
+test "a passage that's cut off in many places has only a few long repeats" {
+  found = phrases(openings(List.filled_by(200, at => 32 + at)))
+  expect found.size < 50
 }
