@@ -2,6 +2,7 @@
 // the rest of their scene.
 import ./dominators { Tree }
 import ./plan { Block, Reference }
+import ./totals { Totals }
 import ./writer { Codebook }
 
 // Some bytes of a scene's text.
@@ -12,9 +13,10 @@ const uncovered = u32.max_value()
 
 data Priced { reference: Reference, bits: Int }
 
-data Page { text: List<u8>, level: Int, covers: List<u32> }
+data Page { text: List<u8>, level: Int, covers: List<u32>, prices: Totals }
 
-// A page's `covers` has the index in `copies` of the reference that covers each byte.
+// A page's `covers` has the index in `copies` of the reference that covers each byte. Its `prices`
+// have each token's bits, at the token's first byte.
 pub type Draft { codebook: read Codebook, pages: List<Page>, copies: List<Priced> }
 
 pub fn Draft.of(blocks: [Block], tree: Tree, codebook: Codebook) -> Draft {
@@ -24,8 +26,10 @@ pub fn Draft.of(blocks: [Block], tree: Tree, codebook: Codebook) -> Draft {
   for scene, block in blocks {
     text = block.text().bytes
     covers = List.filled(text.size, uncovered)
-    draft.pages.push(Page { text, level: tree.levels[scene], covers })
+    prices = Totals.new(text.size)
+    draft.pages.push(Page { text, level: tree.levels[scene], covers, prices })
     for reference in block.text().references { draft.place(scene, reference) }
+    draft.add_prices(Spot { scene, start: 0, end: text.size }, 1)
   }
 
   draft
@@ -35,6 +39,17 @@ fn Draft.place(edit self, scene: Int, reference: Reference) {
   edit page = @pages[scene]
   page.covers[reference.at..reference.end()].fill(u32(@copies.size))
   @copies.push(Priced { reference, bits: @codebook.reference_bits(reference, page.level) })
+}
+
+// The spot can't cut through a token. `times` is -1 to take the prices away again.
+fn Draft.add_prices(edit self, spot: Spot, times: Int) {
+  var at = spot.start
+  while at < spot.end {
+    token = @token_at(spot.scene, at)
+    bits = @walk(token, _ => {})
+    @pages[spot.scene].prices.add(at, times * bits)
+    at = token.end
+  }
 }
 
 pub fn Draft.bytes(self, spot: Spot) -> [u8] { @pages[spot.scene].text[spot.start..spot.end] }
@@ -49,6 +64,10 @@ pub fn Draft.widened(self, spot: Spot) -> Spot {
     start: if first == uncovered { spot.start } else { @copies[first].reference.at },
     end: if last == uncovered { spot.end } else { @copies[last].reference.end() },
   }
+}
+
+fn Draft.token_at(self, scene: Int, at: Int) -> Spot {
+  @widened(Spot { scene, start: at, end: at + 1 })
 }
 
 // Passes on the references that write the spot, and returns what the whole spot costs. One that
@@ -81,8 +100,15 @@ inline fn Draft.walk(self, spot: Spot, visit: fn(Reference)) -> Int {
   bits
 }
 
+// What `walk` returns, from just the tokens at the two edges. The lifter limits how many spots it
+// prices, and relies on a long one taking hardly longer than a short one.
 pub fn Draft.bits(self, spot: Spot) -> Int {
-  @walk(spot, _ => {})
+  if spot.start == spot.end { return 0 }
+  start = min(@token_at(spot.scene, spot.start).end, spot.end)
+  end = max(@token_at(spot.scene, spot.end - 1).start, start)
+  @walk(Spot { ..spot, end: start }, _ => {})
+    + @pages[spot.scene].prices.between(start, end)
+    + @walk(Spot { ..spot, start: end }, _ => {})
 }
 
 pub fn Draft.references(self, spot: Spot) -> List<Reference> {
@@ -102,9 +128,11 @@ pub fn Draft.replace(edit self, scene: Int, reference: Reference) {
   wide = @widened(Spot { scene, start: reference.at, end: reference.end() })
   before = @references(Spot { ..wide, end: reference.at })
   after = @references(Spot { ..wide, start: reference.end() })
+  @add_prices(wide, -1)
   @pages[scene].covers[wide.start..wide.end].fill(uncovered)
   for remnant in before + after { @place(scene, remnant) }
   @place(scene, reference)
+  @add_prices(wide, 1)
 }
 
 pub fn Draft.save_to(self, edit blocks: [Block]) {

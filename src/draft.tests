@@ -26,6 +26,7 @@ test "a replacement changes the total by just what was quoted" (seed: Int) {
     offset = scenes[1..scene].sum(earlier => earlier.text.size) + start
     reference = Reference { at: start, length: spot.end - start, source, offset }
 
+    expect draft.bits(spot) == draft.walk(spot, _ => {})
     total += codebook.reference_bits(reference, tree.levels[scene]) - draft.bits_freed(spot)
     draft.replace(scene, reference)
     draft.save_to(edit blocks)
