@@ -62,6 +62,14 @@ test "a phrase is lifted if it just fits, and not if it's a byte over" {
   expect lift_and_check(rivals(), speech.size + 3)[1] == ["s the s"]  // This part still fits.
 }
 
+test "a use on a branch with no room doesn't undo a lift that was estimated without it" {
+  names = List.filled_by(20, at => "{Char(u8('a' + at))}")
+  var source = "== start -> fork full\n== fork -> {names.join(" ")}\n"
+  for name in names { source.add("== {name}\n{name}{speech}") }
+  source.add("== full\n{"!".repeat(200)}{speech}")
+  expect lift_and_check(script.parse(source), 0)[..2] == [[], [speech]]
+}
+
 test "a phrase that's too short to pay stays where it is" {
   scenes = script.parse("== fork -> a b\n== a\neeee\n== b\neeee!")
   expect lift_and_check(scenes, 1000) == [[], [], []]

@@ -108,4 +108,7 @@ for _ in range(int(sys.argv[1]) if len(sys.argv) > 1 else 2):
         shape = rng.choice(list(shapes))
         check(f"{count} {likeness.__name__}, {shape}", shapes[shape], rng.choice([None, 0, 4096]))
 
+passage = noise(1000)
+check("2,000 edits with no room to lift", crowded_out(edits(passage, 2000), passage), 0)
+
 assert not too_slow, too_slow
