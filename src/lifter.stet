@@ -104,9 +104,8 @@ fn Lifter.spot(self, repeat: Repeat, position: Int) -> Spot {
   Spot { scene, start, end: start + repeat.size }
 }
 
-// Guesses at the bits that a lift would save for each KiB of the player's memory that it would
-// take, from a few evenly spaced occurrences.
-fn Lifter.estimate(self, repeat: Repeat) -> Int {
+// A few evenly spaced occurrences, and how many of the array's items they fill.
+fn Lifter.sample(self, repeat: Repeat) -> ([Spot; sample_size], Int) {
   positions = @repeats.positions(repeat)
   count = min(positions.size, sample_size)
   var samples = [Spot { scene: 0, start: 0, end: 0 }; sample_size]
@@ -114,13 +113,18 @@ fn Lifter.estimate(self, repeat: Repeat) -> Int {
     samples[i] = @spot(repeat, positions[i * positions.size / count])
   }
 
+  (samples, count)
+}
+
+// Guesses at the bits that a lift would save for each KiB of the player's memory that it would
+// take.
+fn Lifter.estimate(self, repeat: Repeat) -> Int {
+  (samples, count) = @sample(repeat)
+
   // Most of the time goes on looking at tokens, so what can't be lifted is ruled out first.
-  if count == positions.size and not @has_rivals(samples[..count]) { return 0 }
+  if count == repeat.count and not @has_rivals(samples[..count]) { return 0 }
   source = @source_for(samples[..count])
-  memory = entry_overhead + source.size
-  if not @budget.has_room(@tree.positions[source.scene], @tree.ends[source.scene], memory) {
-    return 0
-  }
+  if not @has_room(source) { return 0 }
 
   var saved = 0, phrase_bits = Int.max_value()
   for spot in samples[..count] {
@@ -128,8 +132,14 @@ fn Lifter.estimate(self, repeat: Repeat) -> Int {
     phrase_bits = min(phrase_bits, @draft.bits(spot))
   }
 
-  saving = saved * positions.size / count - phrase_bits - least_saving
-  (1024 * saving).ceil_div(memory)
+  saving = saved * repeat.count / count - phrase_bits - least_saving
+  (1024 * saving).ceil_div(memory_of(source))
+}
+
+fn memory_of(source: Source) -> Int { entry_overhead + source.size }
+
+fn Lifter.has_room(self, source: Source) -> Bool {
+  @budget.has_room(@tree.positions[source.scene], @tree.ends[source.scene], memory_of(source))
 }
 
 // The entry that a phrase for these spots would be: the next one at their common dominator.
@@ -151,6 +161,14 @@ fn Lifter.saving_at(self, spot: Spot, source: Source) -> Int {
 fn Lifter.propose(self, repeat: Repeat) -> Proposal? {
   var spots = @repeats.positions(repeat).sorted().map(position => @spot(repeat, position))
   var source = @source_for(spots)
+
+  // The estimate found room above its sample, so the spots that are outside that branch do without.
+  if not @has_room(source) {
+    (samples, count) = @sample(repeat)
+    home = @source_for(samples[..count]).scene
+    spots.retain(spot => @tree.dominates(home, spot.scene))
+    source = @source_for(spots)
+  }
 
   // Leaving out the spots that wouldn't gain can bring the common dominator nearer, which changes
   // what the others pay.
@@ -218,7 +236,7 @@ fn Lifter.phrase_from(self, spot: Spot, home: Source) -> Entry {
 fn Lifter.accept(edit self, take proposal: Proposal) -> Bool {
   home = proposal.source.scene
   if proposal.saving < least_saving { return false }
-  memory = entry_overhead + proposal.source.size
+  memory = memory_of(proposal.source)
   if not @budget.spend(@tree.positions[home], @tree.ends[home], memory) { return false }
 
   for spot in proposal.spots { @draft.replace(spot.scene, use_at(spot, proposal.source)) }
