@@ -47,8 +47,8 @@ but can't start at a scene.
 | 65,536 | 51 KB | 428 KB | 610 KB | 7 s |
 | 16,384 | 16 KB | 492 KB | 670 KB | 5 s |
 
-The packer itself takes 70 to 250 times the script's size in memory. A script of 14 MB packs in
-about 40 s, and unpacks in 0.3 s.
+The packer itself takes 70 to 260 times the script's size in memory. A script of 14 MB packs in
+about 45 s, and unpacks in 0.3 s.
 
 ## How sure it is
 **Checked on every run of `pack`,** before anything is written. It's proved that these aren't skipped.
@@ -64,7 +64,8 @@ about 40 s, and unpacks in 0.3 s.
   only fails if the printing does, or at a choice that the script doesn't have.
 - A copy only reads the scene's own frame or one that's held below it, and each of those belongs to
   a scene that no route to this one can skip.
-- The file is no larger than the version with no prefaces that its saving is measured from.
+- The reported saving isn't negative. Nothing checks the size without prefaces that it's measured
+  from.
 
 **Proved of any file at all,** even a damaged one with a forged checksum
 - `play` can't crash, short of running out of memory, and opening the file and each move come to an
@@ -82,6 +83,10 @@ Nothing is proved of how the packer searches, so a bug there would show as a wor
 **Only tested**
 - A valid story does pack, at any limit down to the least that a refusal names, and always to the
   same file.
+- `--memory` is the limit that's checked, and the report prints the memory that was checked.
+- `play` fails at a choice that isn't there, after printing the scenes before it.
+- A story whose scenes are much alike takes at most three times as long to pack as a novel of its
+  size. That's tried on stories of 2 to 4 MB.
 - Files follow FORMAT.md: test/reference.py is a second reader that shares no code with the program.
   Both readers also unpack an older file, which is kept in test/frozen/.
 - Each single lift shrinks the file and keeps to the limit. Tests write and unpack the file after
