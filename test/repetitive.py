@@ -87,7 +87,7 @@ def tree(texts):
 
 
 def crowded_out(texts, passage):
-    """Rivals, and a far longer scene on another branch that has the passage and fills the memory."""
+    """Rivals, and on another branch a longer scene that has the passage and fills the memory."""
     longest = passage + noise(len(passage)) + "\n"
     count = len(texts)
     choices = [[1, 2], [], range(3, count + 3)] + [[]] * count
