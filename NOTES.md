@@ -1,29 +1,7 @@
 # Notes
 
 ## Open questions about the spec
-- **What should happen to a scene that no route reaches?** It has no dominators to speak of, and is
-  usually a forgotten choice, so the script is refused and the scene is named.
-- **What if the dominators' text alone is over the memory limit?** The spec applies the limit only
-  to lifting. Here it bounds everything: the player drops some scenes' text once it's been shown,
-  and nothing copies from those. A limit is refused only if it's too small even then.
-- **What counts as memory?** All that changes as the player moves: the text and prefaces that it
-  holds, and its bookkeeping for them. The packed script, which is only read, its code tables and
-  the player's few fixed variables aren't counted. `play` holds those too: the whole packed script,
-  and about 1 KB of tables. Should the limit cover them, for a player that can't read in place?
-- **What is "the total shrinks" measured against?** The finished file, written again without that
-  one phrase and with new Huffman codes. Its copies are replaced in two ways, by plain bytes and by
-  the phrase's own tokens, and the file has to be a whole byte longer both times. It isn't measured
-  against packing again from scratch, so a file with other phrases, or fewer, may still be smaller.
-- **Should a phrase be lifted in part when it doesn't fit?** Mostly it isn't. Two rivals that share
-  1,000 bytes pack to 751 bytes with room for them all, and to 1,338 with a byte less. Ten such
-  rivals pack to 3,253 bytes, but to 8,598 if a scene on a branch with no room has the passage too.
-  Cutting the phrase short, or lifting it for each branch by itself, would take a longer search.
-- **With no limit, should the packer save memory as well?** It only goes by size, and keeps every
-  text that helps. README's novel then needs 164 KB, though a limit finds a smaller file that needs
-  51 KB. Trying limits too would about double the time to pack.
-- **Will anyone open packed scripts from strangers?** It's assumed not, so `play`, `unpack` and
-  `inspect` have no limit of their own. A hand-made file of 118 bytes can hold 1 GiB of text, and
-  `unpack` then takes 3 GB. They could take `--memory` as well.
+There are none.
 
 ## Rules that must always hold
 1. Every scene unpacks to its exact text by any route, including routes with loops.
@@ -34,8 +12,31 @@
 5. A damaged packed script is refused, and doesn't crash the player.
 6. A run that fails leaves the script and any earlier packed script as they were.
 7. A packed script follows FORMAT.md, and one that was packed in the past still plays.
+8. In the same edition, a reader who resumes sees exactly what they'd have seen from that scene on
+   without stopping, within the reported memory.
+9. A save only puts a reader at its own scene, or at one that they couldn't have skipped on the way
+   there. A damaged save is refused, and no save crashes the player.
+10. A run that fails leaves an earlier save as it was, and one that's killed leaves the old save or
+    the new.
 
 ## Other rules
+- A script with a scene that no route reaches is refused, and the scene is named.
+- The memory limit bounds everything, and not just lifting. To meet it, the player drops some
+  scenes' text once it's been shown, and nothing copies from those. A limit is refused only if it's
+  too small even then.
+- Memory is all that changes as the player moves: the text and prefaces that it holds, and its
+  bookkeeping for them. The packed script, its code tables and the player's few fixed variables
+  aren't counted. Nor is looking up names, or reading and writing a save.
+- "The total shrinks" is measured against the finished file, written again without that one phrase
+  and with new Huffman codes. Its copies are replaced in two ways, by plain bytes and by the phrase's
+  own tokens, and the file has to be a whole byte longer both times. A file with other phrases, or
+  fewer, may still be smaller.
+- A phrase that doesn't fit isn't cut short, or lifted for each branch by itself. So a byte less of
+  limit, or one use on a branch with no room, can make the file much larger.
+- With no limit, the packer only goes by size, and keeps every text that helps. A limit may find a
+  file that's smaller and needs less memory.
+- Packed scripts are taken not to come from strangers, so `play`, `unpack` and `inspect` have no
+  memory limit of their own. A hand-made file of 118 bytes can make `unpack` take 3 GB.
 - A phrase has at least 4 bytes, and may start or end inside a word or a character.
 - A phrase of 32 bytes or more isn't tried if a longer one that starts with it is, and the two are
   within an eighth of each other in both their size and how often they occur.
@@ -56,5 +57,13 @@
   first heading, or a heading's own spacing and line ending.
 - `play` only notices damage behind a forged checksum if it can't unpack a scene on its route.
   `unpack` and `inspect` also refuse such a file if its dominators or its memory are wrong.
-- `pack` refuses to write over its own script.
+- `pack` refuses to write over its own script, and `play --save` over its packed script, by any path.
 - `play` prints the scenes as far as a choice that isn't there, and then fails.
+- Beginning at a scene unpacks only that scene and its dominators, in the reported memory and a few
+  fixed variables. `--from`, `--save` and `--resume` each take a second or two at most, even at the
+  end of 100,000 scenes in a line that have nearly all been renamed.
+- A save holds no scene's text. In one edition, a scene's save is the same bytes by any route.
+- A reader whose scene is gone is moved back to the nearest of its dominators, as they were when it
+  was saved, whose name the edition still has. Any choices that were given aren't taken, and then the
+  run fails.
+- A save is written last, once the rest of the run has succeeded.
