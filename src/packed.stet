@@ -105,7 +105,7 @@ pub fn Packed.head(self, scene: Int) -> Head fails Damaged {
 
   {
     var input = @seek(scene)
-    parent = if scene == 0 { 0 } else { @read_link(edit input, :parent, scene) }
+    parent = @read_parent(edit input, scene)
     is_kept = input.unsigned(1) == 1
     choice_count = @number(edit input, :choice_count)
     choices = copy input
@@ -114,6 +114,26 @@ pub fn Packed.head(self, scene: Int) -> Head fails Damaged {
   } catch _ {
     fail :scene(scene)
   }
+}
+
+// This is quicker than reading the head, which goes through all the scene's choices.
+pub fn Packed.parent(self, scene: Int) -> Int fails Damaged {
+  require 0 <= scene < @scene_count
+  claim if succeeds { 0 <= result < @scene_count }
+  claim if @head_of(scene) is some(head) { succeeds and result == head.parent }
+
+  {
+    var input = @seek(scene)
+    @read_parent(edit input, scene)
+  } catch _ {
+    fail :scene(scene)
+  }
+}
+
+fn Packed.read_parent(self, edit input: bits.Reader, scene: Int) -> Int {
+  require 0 <= scene < @scene_count
+
+  if scene == 0 { 0 } else { @read_link(edit input, :parent, scene) }
 }
 
 pub spec fn Packed.head_of(self, scene: Int) -> Head? {

@@ -3,6 +3,7 @@ import ./expected { can_enter, stack_at, tells }
 import ./packed { BadField, Damaged, Head, Packed }
 import ./script { Scene }
 import ./stack { Stack }
+import ./trail { Trail }
 
 pub type Player { pub readonly story: read Packed, pub readonly stack: Stack, head: Head }
   claim @story.head_of(@head.scene) == @head
@@ -25,6 +26,23 @@ pub fn Player.start(story: Packed) -> Player fails Damaged {
   var stack = Stack.new(story.memory)
   stack.push(story, head) catch _ { fail :scene(0) }
   Player { story, stack, head }
+}
+
+// Begins at any scene, by unpacking just its dominators and then the scene itself.
+pub fn Player.start_at(story: Packed, scene: u32) -> Player fails Damaged {
+  require scene < story.scene_count
+
+  var player = Player.start(story)
+  player.descend(scene)
+  player
+}
+
+fn Player.descend(edit self, goal: u32) fails Damaged {
+  require @is_at_a_scene(), goal < @story.scene_count
+  claim never allocates
+
+  var path = Trail.new(goal)
+  for steps in reverse 0..trail.level_of(@story, goal) { @enter(path.ancestor(@story, steps)) }
 }
 
 // This is only false after a failure.

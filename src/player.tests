@@ -3,6 +3,8 @@ import ./plan { Block, Entry, Reference, Source }
 import ./script { Scene }
 import ./writer
 import ./layout
+import ./packer
+import ./stories
 
 fn sample_scenes() -> List<Scene> {
   script.parse("== fork -> left right\nthe fog\n== left -> fork\nfog bell\n== right\nbellababab\n")
@@ -94,6 +96,7 @@ fn play_everything(file: [u8]) {
   }
 
   _ = story.names()
+  _ = Player.start_at(story, story.scene_count - 1)
 }
 
 // The top two bytes of the memory field make a buffer too large for a test here, so
@@ -118,4 +121,29 @@ test "a loop leaves no trace in the player's memory" {
   var direct = Player.start(story), looping = Player.start(story)
   expect looping.choose(0) and looping.choose(0) and looping.stack == direct.stack
   expect direct.choose(1) and looping.choose(1) and looping.stack == direct.stack
+}
+
+test "beginning at a scene leaves the memory just as a route to it does" (seed: Int) {
+  set_time_limit(120s)
+  scenes = stories.random_story(seed, 12)
+  tree = dominators.find(scenes)
+  (_, least_memory) = plan.fullest_scene(plan.plain_blocks(scenes), tree)
+  file = packer.pack(scenes, least_memory + each(0, 200)).file
+  story = packed.open(file)
+  var walker = Player.start(story)
+  for scene in tree.order {
+    walker.enter(scene)
+    player = Player.start_at(story, u32(scene))
+    expect player.scene() == scene and player.text() == scenes[scene].text
+    expect player.stack == walker.stack
+  }
+}
+
+test "beginning at a scene doesn't unpack one that can be skipped" {
+  var blocks = sample_blocks()
+  blocks[2].entries[0].references[1].offset = 6
+  file = file_of(blocks)
+  story = packed.open(file)
+  expect Player.start_at(story, 1).text() == "fog bell\n".bytes
+  expect Player.start_at(story, 2) fails :scene(2)
 }
