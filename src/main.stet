@@ -4,8 +4,9 @@ import io
 import system
 import ./expected { is_packed, tells }
 import ./layout
-import ./packed
+import ./packed { Packed }
 import ./packer
+import ./places { Start }
 import ./player { Player }
 import ./report
 import ./script { Scene }
@@ -15,7 +16,7 @@ import ./unpacker
 // to it.
 type Command =
   | pack(script: cli.File, PackOptions)  // pack a script, and report the most memory a route needs
-  | play(packed: cli.File, choices: List<Choice>)  // print the scenes along a route
+  | play(packed: cli.File, choices: List<Choice>, PlayOptions)  // print the scenes along a route
   | unpack(packed: cli.File)  // print the script again
   | inspect(packed: cli.File)  // list each scene's nearest dominator, memory and preface
 
@@ -24,12 +25,17 @@ data PackOptions {
   memory: Limit = layout.max_memory,  // the most bytes that the player may need
 }
 
+data PlayOptions {
+  from: cli.AnyText?,  // begin at the scene of this name
+}
+
 type Limit = Int where 0 <= it <= layout.max_memory
 
 type Choice = Int where it >= 1, "choices count from 1"
 
 Command is cli.Cli
 PackOptions is cli.Cli { out as "-o --out FILE", memory as "-m --memory BYTES" }
+PlayOptions is cli.Cli { from as "--from NAME" }
 
 data NoSuchChoice { step: Int, choice: Int }
 
@@ -46,34 +52,53 @@ fn pack(script_path: Path, out: Path, memory_limit: Limit) {
   io.print_error(report.summary(scenes, packing))
 }
 
-fn play(file: [u8], choices: [Choice]) fails packed.Damaged | NoSuchChoice | io.Error {
+fn play(packed_path: Path, choices: [Choice], options: PlayOptions) {
+  start: Start = if options.from is some(name) {
+    :named(system.raw_name_bytes(name.text()))
+  } else {
+    :first
+  }
+
+  play_file(io.read(packed_path), start, choices)
+}
+
+fn play_file(file: [u8], start: Start, choices: [Choice]) {
   // No file can crash the player, even one whose checksum has been forged.
   claim never panics
 
   // By any route, it prints each scene's exact text and nothing else.
   claim every scenes: List<Scene> {
-    if succeeds and is_packed(file, scenes) { io.printed() == script.transcript(scenes, choices) }
+    if succeeds and is_packed(file, scenes) and start is :first {
+      io.printed() == script.transcript(scenes, 0, choices)
+    }
   }
 
-  // It only fails if the printing does, or at a choice that the script doesn't have.
+  // It only fails if the printing does, or at a name or a choice that the script doesn't have.
   claim every scenes: List<Scene> {
     if is_packed(file, scenes) { never fails packed.Damaged }
   }
 
   claim every scenes: List<Scene> {
-    if fails NoSuchChoice { step, .. } and is_packed(file, scenes) {
-      1 <= step <= choices.size and script.scene_after(scenes, choices[..step]) is none
+    if fails NoSuchChoice { step, .. } and is_packed(file, scenes) and start is :first {
+      1 <= step <= choices.size and script.scene_after(scenes, 0, choices[..step]) is none
     }
   }
 
   story = packed.open(file)
-  var player = Player.start(story)
+  print_route(story, places.find(story, start), choices)
+}
+
+fn print_route(story: Packed, first: u32, choices: [Choice])
+    fails packed.Damaged | NoSuchChoice | io.Error {
+  require first < story.scene_count
+
+  var player = Player.start_at(story, first)
   io.write_stdout(player.text())
   for index, choice in choices {
     invariant every scenes: List<Scene> {
       if tells(story, scenes) {
-        script.scene_after(scenes, choices[..index]) == player.scene()
-          and io.printed() == script.transcript(scenes, choices[..index])
+        script.scene_after(scenes, first, choices[..index]) == player.scene()
+          and io.printed() == script.transcript(scenes, first, choices[..index])
       }
     }
 
@@ -85,7 +110,7 @@ fn play(file: [u8], choices: [Choice]) fails packed.Damaged | NoSuchChoice | io.
 fn run(command: Command) {
   match command {
     :pack(source, options) => pack(source.path(), options.out.path(), options.memory)
-    :play(file, choices) => play(io.read(file.path()), choices)
+    :play(file, choices, options) => play(file.path(), choices, options)
     :unpack(file) => io.write_stdout(script.render(unpacker.unpack(io.read(file.path())).scenes))
     :inspect(file) => io.write_stdout(report.listing(unpacker.unpack(io.read(file.path()))))
   }

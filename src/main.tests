@@ -108,3 +108,59 @@ test "whatever fails, the output is the old one or the new one" with scenarios {
 test "two commands at once act as if one ran after the other" with scenarios {
   with_tool(() => check_concurrent("pack story -o old", each("pack short -o old", "unpack old")))
 }
+
+const first_edition = """
+  == title -> harbor
+  The Lighthouse
+  == harbor -> cliff tavern
+  Fog sits on the harbor, and the lighthouse has gone dark.
+  == cliff -> door title
+  On the cliff you find a brass key on a loop of red string.
+  == tavern -> door harbor
+  In the tavern you find a brass key on a loop of red string.
+  == door -> stairs
+  The door of the lighthouse stands open.
+  == stairs -> lamp door
+  You climb ninety steps, and the lighthouse has gone dark.
+  == lamp
+  You light the lamp. The end.
+
+  """
+
+const title = "The Lighthouse\n"
+const harbor = "Fog sits on the harbor, and the lighthouse has gone dark.\n"
+const cliff = "On the cliff you find a brass key on a loop of red string.\n"
+const tavern = "In the tavern you find a brass key on a loop of red string.\n"
+const door = "The door of the lighthouse stands open.\n"
+const stairs = "You climb ninety steps, and the lighthouse has gone dark.\n"
+
+fn publish(name: Str, source: Str, options: Str = "") {
+  write_file("edition", source)
+  expect run_command("pack edition -o {name} {options}".trim()).exit_code == 0
+}
+
+test "play begins at a named scene, and can go back above it" with scenarios {
+  with_tool(() => {
+    publish("first", first_edition)
+    expect run_command("play first --from title") == CommandResult { stdout: title }
+    expect run_command("play first 2 1 2 --from cliff")
+      == CommandResult { stdout: "{cliff}{title}{harbor}{tavern}" }
+    expect run_command("play first 2 9 --from stairs") == CommandResult {
+      ..refusal(1, "at step 2, the scene has no choice 9"),
+      stdout: "{stairs}{door}",
+    }
+  })
+}
+
+test "a name has to match exactly, however odd it is" with scenarios {
+  with_tool(() => {
+    publish("first", first_edition)
+    for name in ["Cliff", "clif", "cliffs", "1"] {
+      expect run_command("play first --from {name}") == refusal(1, "there's no scene named {name}")
+    }
+
+    publish("odd", "== a -> -b été\n== -b\nDash.\n== été\nSummer.\n")
+    expect run_command("play odd --from -b") == CommandResult { stdout: "Dash.\n" }
+    expect run_command("play odd --from été") == CommandResult { stdout: "Summer.\n" }
+  })
+}

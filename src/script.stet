@@ -11,17 +11,23 @@ must not panic
 // The story starts at the first scene. A choice is a position in the list of scenes.
 pub data Scene { name: Text, choices: List<Int> = [], text: List<u8> = [] }
 
-// Where these choices, which count from 1, lead from the start. It's none if one isn't there.
-pub spec fn scene_after(scenes: [Scene], choices: [Int]) -> Int? {
-  last = choices.last() else return 0
-  from = try scene_after(scenes, choices[..choices.size - 1])
+// Where these choices, which count from 1, lead from the first scene shown. It's none if one isn't
+// there.
+pub spec fn scene_after(scenes: [Scene], first: Int, choices: [Int]) -> Int? {
+  last = choices.last() else return first
+  from = try scene_after(scenes, first, choices[..choices.size - 1])
   (try scenes.get(from)).choices.get(last - 1)
 }
 
 // The text of each scene along the way.
-pub spec fn transcript(scenes: [Scene], choices: [Int]) -> [u8] {
-  earlier = if choices.is_empty() { [] } else { transcript(scenes, choices[..choices.size - 1]) }
-  number = scene_after(scenes, choices) else return earlier
+pub spec fn transcript(scenes: [Scene], first: Int, choices: [Int]) -> [u8] {
+  earlier = if choices.is_empty() {
+    []
+  } else {
+    transcript(scenes, first, choices[..choices.size - 1])
+  }
+
+  number = scene_after(scenes, first, choices) else return earlier
   scene = scenes.get(number) else return earlier
   earlier + scene.text
 }
