@@ -28,9 +28,9 @@ Those numbers are little-endian. The rest is bits, highest first, padded with ze
    symbols with none.
 2. **The index:** where each block starts, and then where the names do, in bits from the index's end.
 3. **The blocks.**
-4. **The scenes' names,** which a player doesn't need. Each has the number of bytes that it shares
-   with the start of the one before (`name_size`), the number of other bytes (`name_size`), and
-   those bytes (`name_byte`).
+4. **The scenes' names,** which a player only needs for saves, and to begin at a named scene. Each
+   has the number of bytes that it shares with the start of the one before (`name_size`), the number
+   of other bytes (`name_size`), and those bytes (`name_byte`).
 
 | Alphabet | Symbols |
 |-|-|
@@ -79,3 +79,16 @@ An entry is its size (`phrase_size` or `text_size`), and then tokens (`token`) u
 
 A copy's cost doesn't depend on what else is in the stack. So adding a phrase changes the size of
 no other token, and the packer can tell exactly what that phrase would save.
+
+# A save
+A save has the name of a scene, then that of its parent, and so on up to the start. It has nothing
+else of the story, so every player writes the same bytes for a scene.
+
+| Bytes | Field |
+|-|-|
+| 4 | `BSS1` |
+| 4 | The CRC-32 of all that follows, as zlib computes it |
+| 4 | The number of names, which is at least 1 |
+
+Each name follows, as its size in 4 bytes and then that many bytes of UTF-8. The numbers are
+little-endian, and the file ends with the last name.

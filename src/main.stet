@@ -9,6 +9,7 @@ import ./packer
 import ./places { Start }
 import ./player { Player }
 import ./report
+import ./saves { Save }
 import ./script { Scene }
 import ./unpacker
 
@@ -27,6 +28,7 @@ data PackOptions {
 
 data PlayOptions {
   from: cli.AnyText?,  // begin at the scene of this name
+  save: cli.File?,     // where to write a save for the last scene printed
 }
 
 type Limit = Int where 0 <= it <= layout.max_memory
@@ -35,7 +37,7 @@ type Choice = Int where it >= 1, "choices count from 1"
 
 Command is cli.Cli
 PackOptions is cli.Cli { out as "-o --out FILE", memory as "-m --memory BYTES" }
-PlayOptions is cli.Cli { from as "--from NAME" }
+PlayOptions is cli.Cli { from as "--from NAME", save as "--save FILE" }
 
 data NoSuchChoice { step: Int, choice: Int }
 
@@ -53,16 +55,24 @@ fn pack(script_path: Path, out: Path, memory_limit: Limit) {
 }
 
 fn play(packed_path: Path, choices: [Choice], options: PlayOptions) {
+  save_path = options.save?.path()
+  if save_path is some(out) and io.is_same_file(packed_path, out) {
+    fail cli.invalid("storypack", "--save is the packed script")
+  }
+
   start: Start = if options.from is some(name) {
     :named(system.raw_name_bytes(name.text()))
   } else {
     :first
   }
 
-  play_file(io.read(packed_path), start, choices)
+  file = io.read(packed_path)
+  last = play_file(file, start, choices)
+  if save_path is some(out) { io.save(out, Save.of(packed.open(file), last).encode()) }
 }
 
-fn play_file(file: [u8], start: Start, choices: [Choice]) {
+// Returns the last scene that it printed.
+fn play_file(file: [u8], start: Start, choices: [Choice]) -> u32 {
   // No file can crash the player, even one whose checksum has been forged.
   claim never panics
 
@@ -88,7 +98,7 @@ fn play_file(file: [u8], start: Start, choices: [Choice]) {
   print_route(story, places.find(story, start), choices)
 }
 
-fn print_route(story: Packed, first: u32, choices: [Choice])
+fn print_route(story: Packed, first: u32, choices: [Choice]) -> u32
     fails packed.Damaged | NoSuchChoice | io.Error {
   require first < story.scene_count
 
@@ -105,6 +115,8 @@ fn print_route(story: Packed, first: u32, choices: [Choice])
     if not player.choose(choice - 1) { fail NoSuchChoice { step: index + 1, choice } }
     io.write_stdout(player.text())
   }
+
+  u32(player.scene())
 }
 
 fn run(command: Command) {

@@ -164,3 +164,41 @@ test "a name has to match exactly, however odd it is" with scenarios {
     expect run_command("play odd --from été") == CommandResult { stdout: "Summer.\n" }
   })
 }
+
+fn save_of(names: List<Text>) -> List<u8> { Save { names }.encode() }
+
+test "a scene's save is the same however it was reached" with scenarios {
+  with_tool(() => {
+    publish("first", first_edition)
+    for route in ["1 2 1 1", "1 1 1 1", "1 1 2 1 2 1 1 2 1", "--from stairs", "1 --from door"] {
+      expect run_command("play first {route} --save slot") == run_command("play first {route}")
+      expect read_file_bytes("slot") == save_of(["stairs", "door", "harbor", "title"])
+      write_file("slot", "")
+    }
+
+    expect run_command("play first --save slot") == CommandResult { stdout: title }
+    expect read_file_bytes("slot") == save_of(["title"])
+  })
+}
+
+test "a run that fails writes no save" with scenarios {
+  with_tool(() => {
+    write_file("slot", "earlier")
+    for arguments in ["old 1", "old --from b", "story"] {
+      expect run_command("play {arguments} --save slot").exit_code == 1
+      expect read_file("slot") == "earlier"
+    }
+
+    expect run_command("play old --save none/slot").exit_code == 2
+  })
+}
+
+test "the packed script is never overwritten by a save" with scenarios {
+  with_tool(() => {
+    before = read_file_bytes("old")
+    refused = run_command("play old --save ./old")
+    expect refused.exit_code == 2 and refused.stdout == ""
+    expect refused.stderr.contains("--save is the packed script")
+    expect read_file_bytes("old") == before
+  })
+}
