@@ -29,7 +29,8 @@ data PackOptions {
 data PlayOptions {
   from: cli.AnyText?,  // begin at the scene of this name
   save: cli.File?,     // where to write a save for the last scene printed
-}
+  resume: cli.File?,   // begin at the scene in this save
+} where from is none or resume is none, "give --from or --resume, and not both"
 
 type Limit = Int where 0 <= it <= layout.max_memory
 
@@ -37,12 +38,23 @@ type Choice = Int where it >= 1, "choices count from 1"
 
 Command is cli.Cli
 PackOptions is cli.Cli { out as "-o --out FILE", memory as "-m --memory BYTES" }
-PlayOptions is cli.Cli { from as "--from NAME", save as "--save FILE" }
+
+PlayOptions is cli.Cli {
+  from as "--from NAME", save as "--save FILE", resume as "--resume FILE"
+}
 
 data NoSuchChoice { step: Int, choice: Int }
 
 NoSuchChoice is Shown {
   fn text(self) -> Text { "at step {@step}, the scene has no choice {@choice}" }
+}
+
+data ChoicesNotTaken {}
+
+ChoicesNotTaken is Shown {
+  fn text(self) -> Text {
+    "no choice was taken, since they were meant for the saved scene"
+  }
 }
 
 fn pack(script_path: Path, out: Path, memory_limit: Limit) {
@@ -60,15 +72,25 @@ fn play(packed_path: Path, choices: [Choice], options: PlayOptions) {
     fail cli.invalid("storypack", "--save is the packed script")
   }
 
+  file = io.read(packed_path)
   start: Start = if options.from is some(name) {
     :named(system.raw_name_bytes(name.text()))
+  } else if options.resume is some(save) {
+    :saved(read_save(save.path()))
   } else {
     :first
   }
 
-  file = io.read(packed_path)
   last = play_file(file, start, choices)
   if save_path is some(out) { io.save(out, Save.of(packed.open(file), last).encode()) }
+}
+
+fn read_save(path: Path) -> Save {
+  file = io.read(path, max_bytes: saves.max_size) catch io.Error { reason: :too_large, .. } {
+    fail saves.Damaged.not_a_save
+  }
+
+  saves.decode(file)
 }
 
 // Returns the last scene that it printed.
@@ -95,7 +117,12 @@ fn play_file(file: [u8], start: Start, choices: [Choice]) -> u32 {
   }
 
   story = packed.open(file)
-  print_route(story, places.find(story, start), choices)
+  place = places.find(story, start)
+  move = place.moved_back else return print_route(story, place.scene, choices)
+  Log.line("storypack: {system.unquoted_line("{move}")}")
+  last = print_route(story, place.scene, [])
+  if not choices.is_empty() { fail ChoicesNotTaken {} }
+  last
 }
 
 fn print_route(story: Packed, first: u32, choices: [Choice]) -> u32

@@ -127,12 +127,28 @@ const first_edition = """
 
   """
 
+const second_edition = """
+  == title -> harbor
+  The Lighthouse, second edition
+  == lamp
+  You light the lamp. The end.
+  == tavern -> lamp harbor
+  In the tavern you find a brass key on a loop of red string.
+  == cliff -> lamp title
+  On the cliff you find a brass key on a loop of red string.
+  == harbor -> tavern cliff
+  Rain sweeps the harbor, and the lighthouse has gone dark.
+
+  """
+
 const title = "The Lighthouse\n"
 const harbor = "Fog sits on the harbor, and the lighthouse has gone dark.\n"
 const cliff = "On the cliff you find a brass key on a loop of red string.\n"
 const tavern = "In the tavern you find a brass key on a loop of red string.\n"
 const door = "The door of the lighthouse stands open.\n"
 const stairs = "You climb ninety steps, and the lighthouse has gone dark.\n"
+const lamp = "You light the lamp. The end.\n"
+const rainy_harbor = "Rain sweeps the harbor, and the lighthouse has gone dark.\n"
 
 fn publish(name: Str, source: Str, options: Str = "") {
   write_file("edition", source)
@@ -200,5 +216,88 @@ test "the packed script is never overwritten by a save" with scenarios {
     expect refused.exit_code == 2 and refused.stdout == ""
     expect refused.stderr.contains("--save is the packed script")
     expect read_file_bytes("old") == before
+  })
+}
+
+// Runs a test's commands on a machine that has both editions, and a `slot` saved at the stairs.
+fn with_save(commands: fn()) {
+  with_tool(() => {
+    publish("first", first_edition)
+    publish("second", second_edition, "--memory 120")
+    expect run_command("play first 1 2 1 1 --save slot")
+      == CommandResult { stdout: "{title}{harbor}{tavern}{door}{stairs}" }
+    commands()
+  })
+}
+
+test "a reader resumes, and only a run that succeeds moves the save" with scenarios {
+  with_save(() => {
+    expect run_command("play first 2 9 --resume slot --save slot") == CommandResult {
+      ..refusal(1, "at step 2, the scene has no choice 9"),
+      stdout: "{stairs}{door}",
+    }
+
+    expect run_command("play first 1 --resume slot") == CommandResult { stdout: "{stairs}{lamp}" }
+    expect run_command("play first 1 --resume slot --save slot").exit_code == 0
+    expect run_command("play first --resume slot") == CommandResult { stdout: lamp }
+  })
+}
+
+test "a scene that's still there is resumed with the new edition's text and choices"
+    with scenarios {
+  with_save(() => {
+    expect run_command("play first 1 --save slot").exit_code == 0
+    expect run_command("play second 1 1 --resume slot")
+      == CommandResult { stdout: "{rainy_harbor}{tavern}{lamp}" }
+  })
+}
+
+test "a reader whose scene is gone is moved back, and takes no choice" with scenarios {
+  with_save(() => {
+    before = read_file_bytes("slot")
+    notice = "storypack: the saved scene stairs is gone, so you're back at harbor\n"
+    expect run_command("play second 1 --resume slot --save slot") == CommandResult {
+      exit_code: 1,
+      stdout: rainy_harbor,
+      stderr: "{notice}storypack: no choice was taken, since they were meant for the saved scene\n",
+    }
+
+    expect read_file_bytes("slot") == before
+    for options in ["", " --save slot"] {
+      expect run_command("play second --resume slot{options}")
+        == CommandResult { stdout: rainy_harbor, stderr: notice }
+    }
+
+    expect read_file_bytes("slot") == save_of(["harbor", "title"])
+    expect run_command("play second --resume slot") == CommandResult { stdout: rainy_harbor }
+  })
+}
+
+test "another story's save is accepted only if it shares a name" with scenarios {
+  with_save(() => {
+    expect run_command("play old --resume slot")
+      == refusal(1, "the saved scene stairs is gone, and so are all its dominators")
+
+    // The reader went through the tavern, but could have skipped it.
+    publish("other", "== a -> tavern title\nA.\n== tavern\nAle.\n== title\nA duke.\n")
+    expect run_command("play other --resume slot").stdout == "A duke.\n"
+  })
+}
+
+test "a save that's damaged or can't be read is refused before anything is printed" with scenarios {
+  with_save(() => {
+    save = read_file_bytes("slot") else panic("nothing was written")
+    write_file("cut", save[..save.size - 1])
+    write_file("empty", "")
+    expect run_command("play first --resume cut --save slot")
+      == refusal(1, "the save is damaged: its checksum is wrong")
+    for name in ["empty", "story", "first"] {
+      expect run_command("play first --resume {name}") == refusal(1, "this isn't a save")
+    }
+
+    expect run_command("play first --resume none") == refusal(2, `"none": no such file or folder`)
+    both = run_command("play first --resume slot --from title --save slot")
+    expect both.exit_code == 2 and both.stdout == ""
+    expect read_file_bytes("slot") == save
   })
 }
