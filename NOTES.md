@@ -66,4 +66,5 @@ There are none.
 - A reader whose scene is gone is moved back to the nearest of its dominators, as they were when it
   was saved, whose name the edition still has. Any choices that were given aren't taken, and then the
   run fails.
-- A save is written last, once the rest of the run has succeeded.
+- A save is written last, once the rest of the run has succeeded. If the disk fails when the new save
+  is already in place, the run succeeds, and warns that the save may not outlast a power cut.

@@ -82,7 +82,7 @@ fn play(packed_path: Path, choices: [Choice], options: PlayOptions) {
   }
 
   last = play_file(file, start, choices)
-  if save_path is some(out) { io.save(out, Save.of(packed.open(file), last).encode()) }
+  if save_path is some(out) { write_save(out, Save.of(packed.open(file), last)) }
 }
 
 fn read_save(path: Path) -> Save {
@@ -91,6 +91,20 @@ fn read_save(path: Path) -> Save {
   }
 
   saves.decode(file)
+}
+
+// A disk can fail to sync the folder once the new save is in place. The run then has to succeed,
+// since a reader who tried its choices again would take them from another scene.
+fn write_save(path: Path, save: Save) {
+  file = save.encode()
+  io.save(path, file) catch failure {
+    if not is_in_place(path, file) { fail failure }
+    Log.line("storypack: the save is in place, but may not outlast a power cut: {failure}")
+  }
+}
+
+fn is_in_place(path: Path, file: [u8]) -> Bool {
+  (io.stat(path)?.kind == :file and io.read(path, max_bytes: file.size) == file) catch _ { false }
 }
 
 // Returns the last scene that it printed.

@@ -1,6 +1,6 @@
 // These tests run the real main on a simulated machine.
 import server/scenarios { CommandResult, check_all_or_nothing, check_concurrent, read_file }
-import server/scenarios { read_file_bytes, run_command, write_file }
+import server/scenarios { main_host, read_file_bytes, run_command, write_file }
 
 const story = "== fork -> left right\nFog.\n== left -> fork\nA wall.\n== right\nThe sea.\n"
 
@@ -299,5 +299,51 @@ test "a save that's damaged or can't be read is refused before anything is print
     both = run_command("play first --resume slot --from title --save slot")
     expect both.exit_code == 2 and both.stdout == ""
     expect read_file_bytes("slot") == save
+  })
+}
+
+// With disk errors, this check asks that a run fail if its last sync does, though the save has
+// moved by then. NOTES.md's rule 10 forbids that, so the next two tests try those errors.
+test "a kill or a power cut leaves the old save or the new" with scenarios {
+  with_save(() => {
+    check_all_or_nothing("play first 1 --save slot", reads: ["play first --resume slot"], except: [
+      :error,
+    ])
+  })
+}
+
+test "whichever change to the disk fails, the exit code says which save is there" with scenarios {
+  with_save(() => {
+    failing = each(0..10)
+    main_host().edit_disk(disk => { disk.failing_changes = [failing] })
+    exit_code = run_command("play first 1 --resume slot --save slot").exit_code
+    expect (exit_code, run_command("play first --resume slot").stdout)
+      == if exit_code == 0 { (0, lamp) } else { (2, stairs) }
+    expect failing > 0 or exit_code == 2
+  })
+}
+
+test "a run on a failing disk moves the save only if it succeeds" with scenarios {
+  with_save(() => {
+    before = read_file_bytes("slot")
+    fault: scenarios.DiskFault = each(:full, :error, :error_after(1))
+    scenarios.set_disk_fault(fault)
+    done = run_command("play first 1 --resume slot --save slot")
+    scenarios.set_disk_fault(:ok)
+    if fault is :error_after(_) {
+      expect done.exit_code == 0 and done.stderr.contains("may not outlast a power cut")
+      expect run_command("play first --resume slot").stdout == lamp
+    } else {
+      expect done.exit_code == 2 and read_file_bytes("slot") == before
+    }
+  })
+}
+
+test "two readers who share a save each see a whole one" with scenarios {
+  with_save(() => {
+    check_concurrent(
+      "play first 1 --save slot",
+      each("play first --save slot", "play first --resume slot"),
+    )
   })
 }
