@@ -146,3 +146,21 @@ def fewest_uses(frames):
     """How often the least used phrase is copied."""
     uses = Counter((copy.scene, copy.entry) for frame in frames for copy in frame.copies)
     return min(uses[frame.scene, entry] for frame in frames for entry in range(1, len(frame.entries)))
+
+
+def saves(file):
+    """Returns each scene's name, its text and its save."""
+    packed, frames = Packed(file), read(file)[1]
+    names = packed.names()
+    for frame in frames:
+        chain = [frame.scene]
+        while chain[-1] != 0:
+            packed.at = packed.starts[chain[-1]]
+            chain.append(packed.link("parent", chain[-1]))
+        yield names[frame.scene], frame.entries[0], save([names[scene] for scene in chain])
+
+
+def save(names):
+    body = b"".join(struct.pack("<I", len(name)) + name for name in map(str.encode, names))
+    body = struct.pack("<I", len(names)) + body
+    return b"BSS1" + struct.pack("<I", zlib.crc32(body)) + body

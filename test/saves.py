@@ -1,0 +1,82 @@
+#!/usr/bin/env python3
+"""Holds saves to FORMAT.md, and tries them on an old packed script and on the deepest stories."""
+import os
+import resource
+import subprocess
+from pathlib import Path
+
+import reference
+from stories import render
+
+FROZEN = Path(__file__).parent / "frozen" / "maze.pack"
+slot = Path("slot")
+
+
+def run(*arguments):
+    done = subprocess.run([os.environ["PROGRAM"], *arguments], capture_output=True, timeout=120)
+    return done.returncode, done.stdout.decode(), done.stderr.decode()
+
+
+def play(*arguments):
+    """The ticket allows two seconds. They're the processor's, so a busy machine passes too."""
+    before = sum(resource.getrusage(resource.RUSAGE_CHILDREN)[:2])
+    result = run("play", *arguments)
+    seconds = sum(resource.getrusage(resource.RUSAGE_CHILDREN)[:2]) - before
+    assert seconds < 2, (arguments, seconds)
+    return result
+
+
+def pack(name, script, *options):
+    Path("story").write_text(script)
+    assert run("pack", "story", "-o", name, *options)[0] == 0
+
+
+for name, text, save in reference.saves(FROZEN.read_bytes()):
+    assert play(FROZEN, "--from", name, "--save", slot) == (0, text.decode(), "")
+    assert slot.read_bytes() == save
+    assert play(FROZEN, "--resume", slot) == (0, text.decode(), "")
+
+# A line of 100,000 scenes, each of which can also go a long way back.
+count = 100_000
+texts = [f"Step {scene}.\n" for scene in range(count)]
+line = render(texts, [[(scene + 1) % count, scene // 2] for scene in range(count)])
+pack("line", line)
+assert play("line", "--from", "s99999", "--save", slot) == (0, texts[-1], "")
+assert slot.read_bytes() == reference.save([f"s{scene}" for scene in reversed(range(count))])
+assert play("line", "2", "--resume", slot) == (0, texts[-1] + texts[49_999], "")
+
+# Only one name is left, and it's the last to be tried. Its scene is now at the far end.
+renamed = line.replace(" s", " t").replace(" t99999", " s0")
+pack("renamed", renamed, "--memory", str(16 * count + len(texts[-1])))
+notice = "storypack: the saved scene s99999 is gone, so you're back at s0\n"
+assert play("renamed", "--resume", slot, "--save", slot) == (0, texts[-1], notice)
+assert slot.read_bytes() == reference.save(["s0"] + [f"t{n}" for n in reversed(range(count - 1))])
+
+# A dominator fills the whole buffer, and has a great many choices.
+texts = ["\n", "a" * 100_000 + "\n"] + texts[:1000]
+choices = [[1], [2] * 500_000] + [[scene + 1] for scene in range(2, 1001)] + [[]]
+pack("full", render(texts, choices), "--memory", str(32 + len(texts[1])))
+assert play("full", "--from", "s1001") == (0, texts[-1], "")
+
+# The command line escapes this character, and the name still has to match.
+pack("odd", "== a -> \U0010fe80\n== \U0010fe80\nFound.\n")
+assert play("odd", "--from", "\U0010fe80".encode()) == (0, "Found.\n", "")
+
+# A file that's larger than any save isn't read.
+Path("huge").touch()
+os.truncate("huge", 1 << 36)
+assert play("odd", "--resume", "huge") == (1, "", "storypack: this isn't a save\n")
+Path("huge").unlink()
+
+# A link doesn't hide the packed script, and a reader whose text was lost keeps their place.
+os.link("odd", "hard")
+os.symlink("odd", "soft")
+for link in ["hard", "soft"]:
+    assert play("odd", "--save", link)[:2] == (2, "")
+
+before = slot.read_bytes()
+reader, writer = os.pipe()
+os.close(reader)
+command = [os.environ["PROGRAM"], "play", "odd", "1", "--save", slot]
+assert subprocess.run(command, stdout=writer, stderr=subprocess.DEVNULL, timeout=120).returncode == 2
+assert slot.read_bytes() == before
