@@ -40,6 +40,11 @@ pub spec fn tells(story: Packed, scenes: [Scene]) -> Bool {
   story.scene_count == scenes.size
     and every number, scene in scenes { has_scene(story, number, scene) }
     and leans_only_on_dominators(story, scenes)
+    and has_names(story, scenes)
+}
+
+pub spec fn has_names(story: Packed, scenes: [Scene]) -> Bool {
+  story.names() returns names and every number, scene in scenes { names.get(number) == scene.name }
 }
 
 // Whether the scene unpacks to its text and its choices, and each of those can be entered from it.

@@ -142,6 +142,23 @@ fn play_file(file: [u8], start: Start, choices: [Choice]) -> u32 {
 fn print_route(story: Packed, first: u32, choices: [Choice]) -> u32
     fails packed.Damaged | NoSuchChoice | io.Error {
   require first < story.scene_count
+  claim if succeeds { result < story.scene_count }
+  claim every scenes: List<Scene> {
+    if succeeds and tells(story, scenes) {
+      io.printed() == script.transcript(scenes, first, choices)
+        and script.scene_after(scenes, first, choices) == result
+    }
+  }
+
+  claim every scenes: List<Scene> {
+    if tells(story, scenes) { never fails packed.Damaged }
+  }
+
+  claim every scenes: List<Scene> {
+    if fails NoSuchChoice { step, .. } and tells(story, scenes) {
+      1 <= step <= choices.size and script.scene_after(scenes, first, choices[..step]) is none
+    }
+  }
 
   var player = Player.start_at(story, first)
   io.write_stdout(player.text())

@@ -102,6 +102,7 @@ pub fn Packed.head(self, scene: Int) -> Head fails Damaged {
   claim never panics
   claim terminates
   claim if succeeds { result.scene == scene and (scene != 0 or result.parent == 0) }
+  claim if succeeds { 0 <= result.parent < @scene_count }
 
   {
     var input = @seek(scene)
@@ -138,6 +139,7 @@ fn Packed.read_parent(self, edit input: bits.Reader, scene: Int) -> Int {
 
 pub spec fn Packed.head_of(self, scene: Int) -> Head? {
   claim if result is some(head) { head.scene == scene and 0 <= scene < @scene_count }
+  claim if result is some(head) { 0 <= head.parent < @scene_count }
 
   if 0 <= scene < @scene_count and @head(scene) returns head { head } else { none }
 }
@@ -148,6 +150,19 @@ pub spec fn Packed.ancestor(self, scene: Int, steps: Int) -> Int {
 
   if steps <= 0 or scene == 0 { return scene }
   @ancestor(@head_of(scene)?.parent else scene, steps - 1)
+}
+
+pub spec fn Packed.has_heads(self) -> Bool {
+  every scene in 0..@scene_count { @head_of(scene) is not none }
+}
+
+pub proof fn Packed.one_step_more(self, scene: Int, steps: Int) {
+  require @has_heads(), 0 <= scene < @scene_count, steps >= 0
+  claim @head_of(@ancestor(scene, steps)) is some(head)
+    and @ancestor(scene, steps + 1) == head.parent
+  decreases steps
+
+  if steps > 0 and @head_of(scene) is some(head) { @one_step_more(head.parent, steps - 1) }
 }
 
 // The scenes that a scene's choices lead to.
@@ -227,6 +242,10 @@ fn Packed.read_link(self, edit input: bits.Reader, alphabet: Alphabet, from: Int
 }
 
 pub fn Packed.names(self) -> List<Text> fails Damaged {
+  claim never panics
+  claim terminates
+  claim if succeeds { result.size == @scene_count }
+
   var names = List<Text>(), name = List<u8>()
   {
     var input = @seek(@scene_count)

@@ -31,6 +31,14 @@ pub fn Player.start(story: Packed) -> Player fails Damaged {
 // Begins at any scene, by unpacking just its dominators and then the scene itself.
 pub fn Player.start_at(story: Packed, scene: u32) -> Player fails Damaged {
   require scene < story.scene_count
+  claim never panics
+  claim terminates
+  claim if succeeds { result.story == story and result.is_at_a_scene() }
+
+  // By Player's own claims, its memory is then just what any route to the scene would have left.
+  claim every scenes: List<Scene> {
+    if tells(story, scenes) { succeeds and result.scene() == scene }
+  }
 
   var player = Player.start(story)
   player.descend(scene)
@@ -38,11 +46,26 @@ pub fn Player.start_at(story: Packed, scene: u32) -> Player fails Damaged {
 }
 
 fn Player.descend(edit self, goal: u32) fails Damaged {
-  require @is_at_a_scene(), goal < @story.scene_count
+  require @is_at_a_scene(), @scene() == 0, goal < @story.scene_count
   claim never allocates
+  claim @story == old @story
+  claim if succeeds { @is_at_a_scene() }
+  claim every scenes: List<Scene> {
+    if tells(@story, scenes) { succeeds and @scene() == goal }
+  }
 
-  var path = Trail.new(goal)
-  for steps in reverse 0..trail.level_of(@story, goal) { @enter(path.ancestor(@story, steps)) }
+  story = @story
+  var path = Trail.new(story, goal)
+  for steps in reverse 0..trail.level_of(story, goal) {
+    invariant @story == story and @is_at_a_scene() and path.story == story and path.goal == goal
+    invariant every scenes: List<Scene> {
+      if tells(story, scenes) { @scene() == story.ancestor(goal, steps) }
+    }
+
+    proof if story.has_heads() { story.one_step_more(goal, steps) }
+    proof expected.is_tidy(story, @scene(), @stack)
+    @enter(path.ancestor(steps))
+  }
 }
 
 // This is only false after a failure.

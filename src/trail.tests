@@ -1,7 +1,6 @@
 import ./dominators
 import ./layout
 import ./plan
-import ./script { Scene }
 import ./writer
 
 // A line that starts at scene 0, and then runs from the last scene back to scene 1.
@@ -19,14 +18,12 @@ test "each dominator is found, going down or in any other order" {
   story = packed.open(file)
   expect level_of(story, 0) == 0 and level_of(story, 1) == count - 1
 
-  var path = Trail.new(1)
-  for steps in reverse 0..count {
-    expect path.ancestor(story, u32(steps)) == (1 + steps) % count
-  }
+  var path = Trail.new(story, 1)
+  for steps in reverse 0..count { expect path.ancestor(u32(steps)) == (1 + steps) % count }
 
   for turn in 0..50 {
     steps = turn * 1009 % count
-    expect path.ancestor(story, u32(steps)) == (1 + steps) % count
+    expect path.ancestor(u32(steps)) == (1 + steps) % count
   }
 }
 

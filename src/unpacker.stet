@@ -38,6 +38,7 @@ fn read_outline(story: Packed) -> List<Scene> fails Damaged {
   claim if succeeds {
     result.size == story.scene_count
       and every number, scene in result { is_outline(story, number, scene) }
+      and expected.has_names(story, result)
   }
 
   names = story.names()

@@ -107,6 +107,29 @@ proof fn stops_at_the_start(story: Packed, scene: Int, stack: Stack, steps: Int)
   }
 }
 
+// No scene comes twice on the way up, so the start is fewer steps away than there are scenes.
+pub proof fn start_is_in_reach(story: Packed, scene: Int, stack: Stack) {
+  require stack_at(story, scene) == stack
+  claim 0 < stack.depth <= story.scene_count, story.ancestor(scene, stack.depth - 1) == 0
+
+  is_tidy(story, scene, stack)
+  stops_at_the_start(story, scene, stack, stack.depth - 1)
+  prove every steps in 0..stack.depth {
+    0 <= story.ancestor(scene, steps) < story.scene_count
+      and stack_at(story, story.ancestor(scene, steps))?.depth == stack.depth - steps
+  } by {
+    is_one_push(story, story.ancestor(scene, steps))
+    if steps > 0 { rests_on_ancestors(story, scene, stack, steps) }
+  }
+
+  pigeonhole_in_range(
+    range_list(0, stack.depth),
+    steps => story.ancestor(scene, steps),
+    0,
+    story.scene_count,
+  )
+}
+
 // Popping down to a scene's frame gives just the stack that the scene left.
 pub proof fn popping_goes_back(story: Packed, scene: Int, stack: Stack, popped: Stack) {
   require stack_at(story, scene) == stack, stack.rests_on(popped)
@@ -147,6 +170,7 @@ pub proof fn one_visit_is_enough(
   levels: [Int],
 ) {
   require outline.size == story.scene_count, scenes.size == story.scene_count
+  require has_names(story, scenes)
   require has_parents(story, parents), dominators.keeps_parents(outline, parents, levels)
   require every number, scene in scenes {
     scene.choices == outline[number].choices
