@@ -6,7 +6,7 @@ import ./expected { is_packed, tells }
 import ./layout
 import ./packed { Packed }
 import ./packer
-import ./places { Start }
+import ./places { Start, first_scene, is_moved_back }
 import ./player { Player }
 import ./report
 import ./saves { Save }
@@ -67,6 +67,10 @@ fn pack(script_path: Path, out: Path, memory_limit: Limit) {
 }
 
 fn play(packed_path: Path, choices: [Choice], options: PlayOptions) {
+  // Nothing is written until all the scenes have been printed.
+  claim before write_save(_, _) { play_file returned _ }
+  claim never uses files except [files.read, write_save]
+
   save_path = options.save?.path()
   if save_path is some(out) and io.is_same_file(packed_path, out) {
     fail cli.invalid("storypack", "--save is the packed script")
@@ -109,24 +113,48 @@ fn is_in_place(path: Path, file: [u8]) -> Bool {
 
 // Returns the last scene that it printed.
 fn play_file(file: [u8], start: Start, choices: [Choice]) -> u32 {
-  // No file can crash the player, even one whose checksum has been forged.
+  // No file or save can crash the player, even one whose checksum has been forged.
   claim never panics
 
-  // By any route, it prints each scene's exact text and nothing else.
+  // From any scene and by any route, it prints each scene's exact text and nothing else.
   claim every scenes: List<Scene> {
-    if succeeds and is_packed(file, scenes) and start is :first {
-      io.printed() == script.transcript(scenes, 0, choices)
+    if succeeds and is_packed(file, scenes) {
+      first_scene(scenes, start) is some(first)
+        and io.printed() == script.transcript(scenes, first, choices)
+        and script.scene_after(scenes, first, choices) == result
     }
   }
 
-  // It only fails if the printing does, or at a name or a choice that the script doesn't have.
+  // A reader who's moved back sees that one scene, and takes no choice.
+  claim every scenes: List<Scene> {
+    if is_packed(file, scenes)
+        and is_moved_back(scenes, start)
+        and (succeeds or fails ChoicesNotTaken) {
+      succeeds == choices.is_empty()
+        and first_scene(scenes, start) is some(first)
+        and io.printed() == script.transcript(scenes, first, [])
+    }
+  }
+
+  // It only fails if the printing does, at a name or a choice that the script doesn't have, or if
+  // the choices were meant for a scene that's gone.
   claim every scenes: List<Scene> {
     if is_packed(file, scenes) { never fails packed.Damaged }
   }
 
   claim every scenes: List<Scene> {
-    if fails NoSuchChoice { step, .. } and is_packed(file, scenes) and start is :first {
-      1 <= step <= choices.size and script.scene_after(scenes, 0, choices[..step]) is none
+    if fails places.NotFound and is_packed(file, scenes) { first_scene(scenes, start) is none }
+  }
+
+  claim every scenes: List<Scene> {
+    if fails ChoicesNotTaken and is_packed(file, scenes) { is_moved_back(scenes, start) }
+  }
+
+  claim every scenes: List<Scene> {
+    if fails NoSuchChoice { step, .. } and is_packed(file, scenes) {
+      first_scene(scenes, start) is some(first)
+        and 1 <= step <= choices.size
+        and script.scene_after(scenes, first, choices[..step]) is none
     }
   }
 

@@ -1,6 +1,8 @@
 // Decides at which scene a reader begins. Only names are compared.
+import ./expected { tells }
 import ./packed { Damaged, Packed }
 import ./saves { Save }
+import ./script { Scene }
 
 // A name from the command line needn't be UTF-8.
 pub type Start = first | named(List<u8>) | saved(Save)
@@ -25,7 +27,44 @@ pub NotFound is Shown {
   }
 }
 
+// The scene at which a reader should begin, if there is one.
+pub spec fn first_scene(scenes: [Scene], start: Start) -> Int? {
+  match start {
+    :first => 0
+    :named(name) => scenes.find_where(scene => scene.name.bytes == name)
+    :saved(save) => {
+      nearest = try save.names.first_where(name => scenes.any(scene => scene.name == name))
+      scenes.find_where(scene => scene.name == nearest)
+    }
+  }
+}
+
+pub spec fn is_moved_back(scenes: [Scene], start: Start) -> Bool {
+  start is :saved(save) and every scene in scenes { scene.name != save.names[0] }
+}
+
 pub fn find(story: Packed, start: Start) -> Place fails Damaged | NotFound {
+  claim terminates
+  claim if succeeds { result.scene < story.scene_count }
+  claim every scenes: List<Scene> {
+    if tells(story, scenes) {
+      if first_scene(scenes, start) is some(scene) {
+        succeeds
+          and result.scene == scene
+          and (result.moved_back is not none) == is_moved_back(scenes, start)
+      } else {
+        fails NotFound
+      }
+    }
+  }
+
+  // A save never leads to a scene that it doesn't name.
+  claim every scenes: List<Scene> {
+    if succeeds and tells(story, scenes) and start is :saved(save) {
+      save.names.has(scenes[result.scene].name)
+    }
+  }
+
   match start {
     :first => Place { scene: 0 }
     :named(name) => find_named(story.names(), name)

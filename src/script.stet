@@ -32,6 +32,28 @@ pub spec fn transcript(scenes: [Scene], first: Int, choices: [Int]) -> [u8] {
   earlier + scene.text
 }
 
+// A reader who stops at a scene, and begins there again, sees just what they'd have seen from it
+// on.
+pub proof fn stopping_changes_nothing(
+  scenes: [Scene],
+  first: Int,
+  earlier: [Int],
+  stop: Int,
+  later: [Int],
+) {
+  require scene_after(scenes, first, earlier) == stop, 0 <= stop < scenes.size
+  claim scene_after(scenes, stop, later) == scene_after(scenes, first, earlier + later)
+  claim scenes[stop].text.is_prefix_of(transcript(scenes, stop, later))
+  claim transcript(scenes, first, earlier + later)
+    == transcript(scenes, first, earlier)
+      + transcript(scenes, stop, later)[scenes[stop].text.size..]
+  decreases later.size
+
+  if not later.is_empty() {
+    stopping_changes_nothing(scenes, first, earlier, stop, later[..later.size - 1])
+  }
+}
+
 pub type Problem =
   | no_scenes
   | text_before_heading(line: Int)
