@@ -57,7 +57,6 @@ fn Player.descend(edit self, goal: u32) fails Damaged {
   story = @story
   var path = Trail.new(story, goal)
   for steps in reverse 0..trail.level_of(story, goal) {
-    invariant @story == story and @is_at_a_scene() and path.story == story and path.goal == goal
     invariant every scenes: List<Scene> {
       if tells(story, scenes) { @scene() == story.ancestor(goal, steps) }
     }

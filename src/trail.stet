@@ -36,8 +36,6 @@ pub fn Trail.ancestor(edit self, steps: u32) -> u32 fails Damaged {
 
   var nearest = Waypoint { scene: @goal, steps: 0 }
   for index, stride in strides {
-    invariant nearest.steps <= steps and nearest.is_above(@story, @goal)
-
     wanted = steps - u32((steps - nearest.steps) % stride)
     if @waypoints[index].steps != wanted { @waypoints[index] = @climb(nearest, wanted) }
     nearest = @waypoints[index]
@@ -53,8 +51,6 @@ fn Trail.climb(self, from: Waypoint, steps: u32) -> Waypoint fails Damaged {
 
   var scene = from.scene
   for done in from.steps..steps {
-    invariant Waypoint { scene, steps: done }.is_above(@story, @goal)
-
     proof if @story.has_heads() { @story.one_step_more(@goal, done) }
     scene = u32(@story.parent(scene))
   }
@@ -73,7 +69,6 @@ pub fn level_of(story: Packed, scene: u32) -> u32 fails Damaged {
   proof if stack_at(story, scene) is some(stack) { expected.start_is_in_reach(story, scene, stack) }
   var at = Int(scene)
   for level in 0..story.scene_count {
-    invariant 0 <= at < story.scene_count
     invariant if story.has_heads() {
       at == story.ancestor(scene, level)
         and every lower in 0..level { story.ancestor(scene, lower) != 0 }

@@ -112,13 +112,10 @@ pub proof fn start_is_in_reach(story: Packed, scene: Int, stack: Stack) {
   require stack_at(story, scene) == stack
   claim 0 < stack.depth <= story.scene_count, story.ancestor(scene, stack.depth - 1) == 0
 
-  is_tidy(story, scene, stack)
-  stops_at_the_start(story, scene, stack, stack.depth - 1)
   prove every steps in 0..stack.depth {
     0 <= story.ancestor(scene, steps) < story.scene_count
       and stack_at(story, story.ancestor(scene, steps))?.depth == stack.depth - steps
   } by {
-    is_one_push(story, story.ancestor(scene, steps))
     if steps > 0 { rests_on_ancestors(story, scene, stack, steps) }
   }
 
