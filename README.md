@@ -18,8 +18,30 @@ Build it with `stet build -o storypack`.
     $ ./storypack inspect lighthouse.pack          # each scene's dominator, memory and preface
     $ ./storypack unpack lighthouse.pack           # the script again
 
-The report goes to standard error. The exit code is 1 for a bad script, a limit that can't be met, a
-damaged file or a choice that isn't there, and 2 for a bad command line or a failed read or write.
+The report goes to standard error. **The reported memory leaves out the packed script and its code
+tables,** and so does `--memory`. `play` holds those too: the whole file, and about 1 KB of tables.
+
+The exit code is 1 for a bad script, a limit that can't be met, a damaged file or save, or a scene
+or a choice that isn't there. It's 2 for a bad command line or a failed read or write.
+
+## Saving a reader's place
+    $ ./storypack play lighthouse.pack 1 2 --save slot               # save at the last scene printed
+    $ ./storypack play lighthouse.pack 2 --resume slot --save slot   # go on from there
+    $ ./storypack play lighthouse.pack 1 --from cliff                # begin at any scene
+
+`--from` and `--resume` print their scene, and then follow the choices. Give one or the other.
+`--save` is only written if the rest of the run succeeds, and can't be the packed script.
+
+A save has the names of its scene and of that scene's dominators, and no text. It also works with a
+later edition, however that was rewritten or packed:
+- If the edition has a scene of the saved name, play begins there.
+- Otherwise the reader is moved back to the nearest of the saved dominators whose name is left, and
+  standard error names both scenes. Any choices were meant for another scene, so then the scene is
+  printed, no choice is taken, nothing is saved and the exit code is 1.
+- If none of those names is left, nothing is printed and the exit code is 1.
+
+**Only names are compared.** So a renamed scene counts as cut, and another story's save is accepted
+if it shares a name.
 
 ## The script
     == harbor -> cliff tavern
@@ -33,7 +55,7 @@ A heading gives a scene's name, which is one word, and the scenes that its choic
 starts at the first scene. A scene's text is every byte up to the next heading. To start a line of
 text with `== `, write `\== `.
 
-[FORMAT.md](FORMAT.md) describes the packed script, for anyone who writes a player, and
+[FORMAT.md](FORMAT.md) describes the packed script and saves, for anyone who writes a player, and
 src/player.stet is one that works in a single buffer of the reported size.
 
 ## Size and speed
@@ -50,6 +72,10 @@ but can't start at a scene.
 The packer itself takes 70 to 260 times the script's size in memory. A script of 14 MB packs in
 about 45 s, and unpacks in 0.3 s.
 
+At the end of 100,000 scenes in a line, `--from`, `--save` and `--resume` take about 0.1 s, and the
+save has 1 MB of names. Getting to a scene takes the reported memory and a few fixed variables.
+Looking up names, and reading and writing a save, take more memory, which isn't counted.
+
 ## How sure it is
 **Checked on every run of `pack`,** before anything is written. It's proved that these aren't skipped.
 - Each choice leads to a scene whose nearest dominator is the scene being left, or dominates it.
@@ -60,20 +86,27 @@ about 45 s, and unpacks in 0.3 s.
   it. The sum that gives that length is only tested, against really writing the file.
 
 **Proved of any file that has passed those checks**
-- By any route, with or without loops, `play` prints each scene's exact text and nothing else. It
-  only fails if the printing does, or at a choice that the script doesn't have.
+- From any scene and by any route, with or without loops, `play` prints each scene's exact text and
+  nothing else. So a reader who begins again at a scene sees what they'd have seen without stopping.
+- Apart from reading and writing files, `play` only fails if the printing does, at a name or a
+  choice that the script doesn't have, or if a reader who's moved back gave choices.
+- A save is made of its scene's name, and then only the names of scenes that no route to it can skip.
+- `play` begins at the scene that's named, or at the first of a save's names that the edition has. A
+  reader who's moved back sees that one scene, and takes no choice.
 - A copy only reads the scene's own frame or one that's held below it, and each of those belongs to
   a scene that no route to this one can skip.
 - The reported saving isn't negative. Nothing checks the size without prefaces that it's measured
   from.
 
 **Proved of any file at all,** even a damaged one with a forged checksum
-- `play` can't crash, short of running out of memory, and opening the file and each move come to an
-  end. A forged header can still make it reserve a buffer of up to 4 GiB.
-- Every byte of the player's buffer at a scene is the same by any route. The buffer is always the
-  size that the header gives, and taking a choice allocates nothing.
+- `play` can't crash, short of running out of memory, and opening the file, finding the first scene
+  and each move come to an end. A forged header can still make it reserve a buffer of up to 4 GiB.
+- Every byte of the player's buffer at a scene is the same by any route, or if play began there. The
+  buffer is always the size that the header gives. Taking a choice allocates nothing, and nor does
+  getting from the start to the first scene.
+- No save is written until all the scenes have been printed.
 
-It's also proved that reading a script can't crash on any bytes.
+It's also proved that reading a script or a save can't crash on any bytes.
 
 **Where the proofs stop.** They run from the scenes that were read to the file's bytes, and from
 those bytes to what `play` prints. They're about this program's player, and not about FORMAT.md.
@@ -85,6 +118,12 @@ Nothing is proved of how the packer searches, so a bug there would show as a wor
   same file.
 - `--memory` is the limit that's checked, and the report prints the memory that was checked.
 - `play` fails at a choice that isn't there, after printing the scenes before it.
+- `--save` writes the names for the last scene printed, nearest first and with no dominator missing,
+  and `--resume` reads back the same names. Writing them doesn't crash. Saves follow FORMAT.md.
+- A damaged save is refused. A run that fails leaves the earlier save, and a kill or a power cut
+  leaves the old one or the new.
+- Beginning at a scene unpacks no scene that could be skipped, and takes under two seconds at the end
+  of 100,000 scenes.
 - A story whose scenes are much alike takes at most three times as long to pack as a novel of its
   size. That's tried on stories of 2 to 4 MB.
 - Files follow FORMAT.md: test/reference.py is a second reader that shares no code with the program.
