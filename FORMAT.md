@@ -93,6 +93,6 @@ else of the story, so every player writes the same bytes for a scene.
 Each name follows, as its size in 4 bytes and then that many bytes of UTF-8. The numbers are
 little-endian, and the file ends with the last name.
 
-To resume, a player takes the first of those names that its packed script has, comparing their bytes.
-It unpacks that scene's ancestors in the packed script, from the start down, and then the scene. If
-the name wasn't the save's first, the reader has been moved back.
+To resume, a player takes the first of those names that its packed script has, comparing their
+bytes. It unpacks that scene's ancestors in the packed script, from the start down, and then the
+scene. If the name wasn't the save's first, the reader has been moved back.

@@ -28,9 +28,9 @@ There are none.
   bookkeeping for them. The packed script, its code tables and the player's few fixed variables
   aren't counted. Nor is looking up names, or reading and writing a save.
 - "The total shrinks" is measured against the finished file, written again without that one phrase
-  and with new Huffman codes. Its copies are replaced in two ways, by plain bytes and by the phrase's
-  own tokens, and the file has to be a whole byte longer both times. A file with other phrases, or
-  fewer, may still be smaller.
+  and with new Huffman codes. Its copies are replaced in two ways, by plain bytes and by the
+  phrase's own tokens, and the file has to be a whole byte longer both times. A file with other
+  phrases, or fewer, may still be smaller.
 - A phrase that doesn't fit isn't cut short, or lifted for each branch by itself. So a byte less of
   limit, or one use on a branch with no room, can make the file much larger.
 - With no limit, the packer only goes by size, and keeps every text that helps. A limit may find a
@@ -57,14 +57,15 @@ There are none.
   first heading, or a heading's own spacing and line ending.
 - `play` only notices damage behind a forged checksum if it can't unpack a scene on its route.
   `unpack` and `inspect` also refuse such a file if its dominators or its memory are wrong.
-- `pack` refuses to write over its own script, and `play --save` over its packed script, by any path.
+- `pack` refuses to write over its own script, and `play --save` over its packed script, by any
+  path.
 - `play` prints the scenes as far as a choice that isn't there, and then fails.
 - Beginning at a scene unpacks only that scene and its dominators, in the reported memory and a few
   fixed variables. `--from`, `--save` and `--resume` each take a second or two at most, even at the
   end of 100,000 scenes in a line that have nearly all been renamed.
 - A save holds no scene's text. In one edition, a scene's save is the same bytes by any route.
 - A reader whose scene is gone is moved back to the nearest of its dominators, as they were when it
-  was saved, whose name the edition still has. Any choices that were given aren't taken, and then the
-  run fails.
-- A save is written last, once the rest of the run has succeeded. If the disk fails when the new save
-  is already in place, the run succeeds, and warns that the save may not outlast a power cut.
+  was saved, whose name the edition still has. Any choices that were given aren't taken, and then
+  the run fails.
+- A save is written last, once the rest of the run has succeeded. If the disk fails when the new
+  save is already in place, the run succeeds, and warns that the save may not outlast a power cut.

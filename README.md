@@ -25,9 +25,9 @@ The exit code is 1 for a bad script, a limit that can't be met, a damaged file o
 or a choice that isn't there. It's 2 for a bad command line or a failed read or write.
 
 ## Saving a reader's place
-    $ ./storypack play lighthouse.pack 1 2 --save slot               # save at the last scene printed
-    $ ./storypack play lighthouse.pack 2 --resume slot --save slot   # go on from there
-    $ ./storypack play lighthouse.pack 1 --from cliff                # begin at any scene
+    $ ./storypack play lighthouse.pack 1 2 --save slot              # save at the last scene printed
+    $ ./storypack play lighthouse.pack 2 --resume slot --save slot  # go on from there
+    $ ./storypack play lighthouse.pack 1 --from cliff               # begin at any scene
 
 `--from` and `--resume` print their scene, and then follow the choices. Give one or the other.
 `--save` is only written if the rest of the run succeeds, and can't be the packed script.
@@ -90,7 +90,7 @@ Looking up names, and reading and writing a save, take more memory, which isn't 
   nothing else. So a reader who begins again at a scene sees what they'd have seen without stopping.
 - Apart from reading and writing files, `play` only fails if the printing does, at a name or a
   choice that the script doesn't have, or if a reader who's moved back gave choices.
-- A save is made of its scene's name, and then only the names of scenes that no route to it can skip.
+- A save is made of its scene's name, and then only names of scenes that no route to it can skip.
 - `play` begins at the scene that's named, or at the first of a save's names that the edition has. A
   reader who's moved back sees that one scene, and takes no choice.
 - A copy only reads the scene's own frame or one that's held below it, and each of those belongs to
@@ -99,8 +99,9 @@ Looking up names, and reading and writing a save, take more memory, which isn't 
   from.
 
 **Proved of any file at all,** even a damaged one with a forged checksum
-- `play` can't crash, short of running out of memory, and opening the file, finding the first scene
-  and each move come to an end. A forged header can still make it reserve a buffer of up to 4 GiB.
+- `play` can't crash, short of running out of memory. That leaves out turning a save's names into
+  bytes, which is only tested. Opening the file, finding the first scene and each move come to an
+  end. A forged header can still make it reserve a buffer of up to 4 GiB.
 - Every byte of the player's buffer at a scene is the same by any route, or if play began there. The
   buffer is always the size that the header gives. Taking a choice allocates nothing, and nor does
   getting from the start to the first scene.
@@ -118,12 +119,13 @@ Nothing is proved of how the packer searches, so a bug there would show as a wor
   same file.
 - `--memory` is the limit that's checked, and the report prints the memory that was checked.
 - `play` fails at a choice that isn't there, after printing the scenes before it.
+- `--from` and `--resume` pass on the name or the save that was given.
 - `--save` writes the names for the last scene printed, nearest first and with no dominator missing,
-  and `--resume` reads back the same names. Writing them doesn't crash. Saves follow FORMAT.md.
+  and `--resume` reads back the same names. Saves follow FORMAT.md.
 - A damaged save is refused. A run that fails leaves the earlier save, and a kill or a power cut
   leaves the old one or the new.
-- Beginning at a scene unpacks no scene that could be skipped, and takes under two seconds at the end
-  of 100,000 scenes.
+- Beginning at a scene unpacks no scene that could be skipped, and takes under two seconds at the
+  end of 100,000 scenes.
 - A story whose scenes are much alike takes at most three times as long to pack as a novel of its
   size. That's tried on stories of 2 to 4 MB.
 - Files follow FORMAT.md: test/reference.py is a second reader that shares no code with the program.

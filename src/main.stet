@@ -67,6 +67,9 @@ fn pack(script_path: Path, out: Path, memory_limit: Limit) {
 }
 
 fn play(packed_path: Path, choices: [Choice], options: PlayOptions) {
+  // A save has no room for a name of 4 GiB, which only a forged packed script could have.
+  claim never panics except [Save.encode]
+
   // Nothing is written until all the scenes have been printed.
   claim before write_save(_, _) { play_file returned _ }
   claim never uses files except [files.read, write_save]
@@ -115,6 +118,9 @@ fn is_in_place(path: Path, file: [u8]) -> Bool {
 fn play_file(file: [u8], start: Start, choices: [Choice]) -> u32 {
   // No file or save can crash the player, even one whose checksum has been forged.
   claim never panics
+  claim if succeeds {
+    packed.open(file) returns story and result < story.scene_count
+  }
 
   // From any scene and by any route, it prints each scene's exact text and nothing else.
   claim every scenes: List<Scene> {

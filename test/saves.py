@@ -78,5 +78,5 @@ before = slot.read_bytes()
 reader, writer = os.pipe()
 os.close(reader)
 command = [os.environ["PROGRAM"], "play", "odd", "1", "--save", slot]
-assert subprocess.run(command, stdout=writer, stderr=subprocess.DEVNULL, timeout=120).returncode == 2
-assert slot.read_bytes() == before
+done = subprocess.run(command, stdout=writer, stderr=subprocess.DEVNULL, timeout=120)
+assert done.returncode == 2 and slot.read_bytes() == before
