@@ -1,7 +1,10 @@
 # Notes
 
 ## Open questions about the spec
-There are none.
+1. Is it right that the reported memory leaves out the list of choices that `back` can undo? A route
+   with loops has no longest length, so no report could cover that list without a limit on `back`.
+   For now it counts as part of the command line: it has 4 bytes for each choice that hasn't been
+   undone, and a run without `back` has no list.
 
 ## Rules that must always hold
 1. Every scene unpacks to its exact text by any route, including routes with loops.
@@ -13,11 +16,13 @@ There are none.
 6. A run that fails leaves the script and any earlier packed script as they were.
 7. A packed script follows FORMAT.md, and one that was packed in the past still plays.
 8. In the same edition, a reader who resumes sees exactly what they'd have seen from that scene on
-   without stopping, within the reported memory.
+   without stopping, within the reported memory. But they can't undo a choice of an earlier run.
 9. A save only puts a reader at its own scene, or at one that they couldn't have skipped on the way
    there. A damaged save is refused, and no save crashes the player.
 10. A run that fails leaves an earlier save as it was, and one that's killed leaves the old save or
     the new.
+11. After going back, a reader's choices lead to the same scenes, and give the same save, as if
+    they'd never taken the ones that were undone.
 
 ## Other rules
 - A script with a scene that no route reaches is refused, and the scene is named.
@@ -26,7 +31,8 @@ There are none.
   too small even then.
 - Memory is all that changes as the player moves: the text and prefaces that it holds, and its
   bookkeeping for them. The packed script, its code tables and the player's few fixed variables
-  aren't counted. Nor is looking up names, or reading and writing a save.
+  aren't counted. Nor is looking up names, reading and writing a save, or the list of steps and of
+  the choices that `back` can undo.
 - "The total shrinks" is measured against the finished file, written again without that one phrase
   and with new Huffman codes. Its copies are replaced in two ways, by plain bytes and by the
   phrase's own tokens, and the file has to be a whole byte longer both times. A file with other
@@ -59,13 +65,16 @@ There are none.
   `unpack` and `inspect` also refuse such a file if its dominators or its memory are wrong.
 - `pack` refuses to write over its own script, and `play --save` over its packed script, by any
   path.
-- `play` prints the scenes as far as a choice that isn't there, and then fails.
+- `play` prints the scenes as far as a choice that isn't there, or a `back` with nothing to undo,
+  and then fails, whatever steps follow. Its message counts each `back` as a step.
+- Going back uses the player's one buffer. It unpacks the scene again, with those of its dominators
+  that the undone choice had let go.
 - Beginning at a scene unpacks only that scene and its dominators, in the reported memory and a few
   fixed variables. `--from`, `--save` and `--resume` each take a second or two at most, even at the
   end of 100,000 scenes in a line that have nearly all been renamed.
 - A save holds no scene's text. In one edition, a scene's save is the same bytes by any route.
 - A reader whose scene is gone is moved back to the nearest of its dominators, as they were when it
-  was saved, whose name the edition still has. Any choices that were given aren't taken, and then
-  the run fails.
+  was saved, whose name the edition still has. Any choices that were given aren't taken, nor is
+  any `back`, and then the run fails.
 - A save is written last, once the rest of the run has succeeded. If the disk fails when the new
   save is already in place, the run succeeds, and warns that the save may not outlast a power cut.
