@@ -41,24 +41,34 @@ pub fn Player.start_at(story: Packed, scene: u32) -> Player fails Damaged {
   }
 
   var player = Player.start(story)
-  player.descend(scene)
+  player.go_to(scene)
   player
 }
 
-fn Player.descend(edit self, goal: u32) fails Damaged {
-  require @is_at_a_scene(), @scene() == 0, goal < @story.scene_count
+// Goes from the start to any scene, or back to a scene that has a choice for this one. Either way,
+// this scene's parent dominates the goal, so the frames up to the parent's can stay.
+pub fn Player.go_to(edit self, goal: u32) fails Damaged {
+  require @is_at_a_scene(), goal < @story.scene_count
   claim never allocates
+  claim never panics
+  claim terminates
   claim @story == old @story
   claim if succeeds { @is_at_a_scene() }
   claim every scenes: List<Scene> {
-    if tells(@story, scenes) { succeeds and @scene() == goal }
+    if tells(@story, scenes) and (old @scene() == 0 or scenes[goal].choices.has(old @scene())) {
+      succeeds and @scene() == goal
+    }
   }
 
+  if goal == @scene() { return }
   story = @story
+
+  // If the goal is the parent itself, it's still unpacked, since its text may have been dropped.
+  count = max(trail.steps_up(story, goal, @head.parent), 1)
   var path = Trail.new(story, goal)
-  for steps in reverse 0..trail.level_of(story, goal) {
+  for steps in reverse 0..count {
     invariant every scenes: List<Scene> {
-      if tells(story, scenes) { @scene() == story.ancestor(goal, steps) }
+      if tells(story, scenes) and steps < count { @scene() == story.ancestor(goal, steps) }
     }
 
     proof if story.has_heads() { story.one_step_more(goal, steps) }

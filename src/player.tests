@@ -96,6 +96,7 @@ fn play_everything(file: [u8]) {
   }
 
   _ = story.names()
+  player.go_to(0)
   _ = Player.start_at(story, story.scene_count - 1)
 }
 
@@ -146,4 +147,21 @@ test "beginning at a scene doesn't unpack one that can be skipped" {
   story = packed.open(file)
   expect Player.start_at(story, 1).text() == "fog bell\n".bytes
   expect Player.start_at(story, 2) fails :scene(2)
+}
+
+test "going back over any choice leaves the memory as it was before" (seed: Int) {
+  set_time_limit(120s)
+  scenes = stories.random_story(seed, 12)
+  (_, least_memory) = plan.fullest_scene(plan.plain_blocks(scenes), dominators.find(scenes))
+  file = packer.pack(scenes, least_memory + each(0, 200)).file
+  story = packed.open(file)
+  for number, scene in scenes {
+    var player = Player.start_at(story, u32(number))
+    before = copy player.stack
+    for choice in 0..scene.choices.size {
+      expect player.choose(choice)
+      player.go_to(u32(number))
+      expect player.scene() == number and player.text() == scene.text and player.stack == before
+    }
+  }
 }

@@ -58,7 +58,7 @@ fn Trail.climb(self, from: Waypoint, steps: u32) -> Waypoint fails Damaged {
   Waypoint { scene, steps }
 }
 
-// How many steps up the start is. It fails if a forged file's parents go round in a circle.
+// How many steps up the start is.
 pub fn level_of(story: Packed, scene: u32) -> u32 fails Damaged {
   require scene < story.scene_count
   claim if succeeds { result < story.scene_count }
@@ -67,15 +67,29 @@ pub fn level_of(story: Packed, scene: u32) -> u32 fails Damaged {
   }
 
   proof if stack_at(story, scene) is some(stack) { expected.start_is_in_reach(story, scene, stack) }
+  steps_up(story, scene, 0)
+}
+
+// How many steps up one of the scene's dominators is. It fails if it never gets there, as when a
+// forged file's parents go round in a circle.
+pub fn steps_up(story: Packed, scene: u32, dominator: Int) -> u32 fails Damaged {
+  require scene < story.scene_count
+  claim if succeeds { result < story.scene_count }
+  claim every steps in 0..story.scene_count {
+    if story.has_heads() and story.ancestor(scene, steps) == dominator {
+      succeeds and story.ancestor(scene, result) == dominator
+    }
+  }
+
   var at = Int(scene)
-  for level in 0..story.scene_count {
+  for steps in 0..story.scene_count {
     invariant if story.has_heads() {
-      at == story.ancestor(scene, level)
-        and every lower in 0..level { story.ancestor(scene, lower) != 0 }
+      at == story.ancestor(scene, steps)
+        and every fewer in 0..steps { story.ancestor(scene, fewer) != dominator }
     }
 
-    if at == 0 { return level }
-    proof if story.has_heads() { story.one_step_more(scene, level) }
+    if at == dominator { return steps }
+    proof if story.has_heads() { story.one_step_more(scene, steps) }
     at = story.parent(at)
   }
 
