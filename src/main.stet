@@ -9,6 +9,7 @@ import ./packer
 import ./places { Start, first_scene, is_moved_back }
 import ./player { Player }
 import ./report
+import ./routes { Step }
 import ./saves { Save }
 import ./script { Scene }
 import ./unpacker
@@ -17,8 +18,9 @@ import ./unpacker
 // to it.
 type Command =
   | pack(script: cli.File, PackOptions)  // pack a script, and report the most memory a route needs
-  | play(packed: cli.File, choices: List<Choice>, PlayOptions)  // print the scenes along a route
-  | unpack(packed: cli.File)  // print the script again
+  // print the scenes along a route, by choice number or back to undo one
+  | play(packed: cli.File, choices: List<Step>, PlayOptions)
+  | unpack(packed: cli.File)   // print the script again
   | inspect(packed: cli.File)  // list each scene's nearest dominator, memory and preface
 
 data PackOptions {
@@ -34,8 +36,6 @@ data PlayOptions {
 
 type Limit = Int where 0 <= it <= layout.max_memory
 
-type Choice = Int where it >= 1, "choices count from 1"
-
 Command is cli.Cli
 PackOptions is cli.Cli { out as "-o --out FILE", memory as "-m --memory BYTES" }
 
@@ -47,6 +47,12 @@ data NoSuchChoice { step: Int, choice: Int }
 
 NoSuchChoice is Shown {
   fn text(self) -> Text { "at step {@step}, the scene has no choice {@choice}" }
+}
+
+data NothingToUndo { step: Int }
+
+NothingToUndo is Shown {
+  fn text(self) -> Text { "at step {@step}, there's no choice to undo" }
 }
 
 data ChoicesNotTaken {}
@@ -66,7 +72,7 @@ fn pack(script_path: Path, out: Path, memory_limit: Limit) {
   io.print_error(report.summary(scenes, packing))
 }
 
-fn play(packed_path: Path, choices: [Choice], options: PlayOptions) {
+fn play(packed_path: Path, steps: [Step], options: PlayOptions) {
   // A save has no room for a name of 4 GiB, which only a forged packed script could have.
   claim never panics except [Save.encode]
 
@@ -88,7 +94,7 @@ fn play(packed_path: Path, choices: [Choice], options: PlayOptions) {
     :first
   }
 
-  last = play_file(file, start, choices)
+  last = play_file(file, start, steps)
   if save_path is some(out) { write_save(out, Save.of(packed.open(file), last)) }
 }
 
@@ -115,7 +121,7 @@ fn is_in_place(path: Path, file: [u8]) -> Bool {
 }
 
 // Returns the last scene that it printed.
-fn play_file(file: [u8], start: Start, choices: [Choice]) -> u32 {
+fn play_file(file: [u8], start: Start, steps: [Step]) -> u32 {
   // No file or save can crash the player, even one whose checksum has been forged.
   claim never panics
   claim if succeeds {
@@ -126,8 +132,8 @@ fn play_file(file: [u8], start: Start, choices: [Choice]) -> u32 {
   claim every scenes: List<Scene> {
     if succeeds and is_packed(file, scenes) {
       first_scene(scenes, start) is some(first)
-        and io.printed() == script.transcript(scenes, first, choices)
-        and script.scene_after(scenes, first, choices) == result
+        and io.printed() == routes.transcript(scenes, first, steps)
+        and routes.scene_after(scenes, first, steps) == result
     }
   }
 
@@ -136,14 +142,14 @@ fn play_file(file: [u8], start: Start, choices: [Choice]) -> u32 {
     if is_packed(file, scenes)
         and is_moved_back(scenes, start)
         and (succeeds or fails ChoicesNotTaken) {
-      succeeds == choices.is_empty()
+      succeeds == steps.is_empty()
         and first_scene(scenes, start) is some(first)
-        and io.printed() == script.transcript(scenes, first, [])
+        and io.printed() == routes.transcript(scenes, first, [])
     }
   }
 
-  // It only fails if the printing does, at a name or a choice that the script doesn't have, or if
-  // the choices were meant for a scene that's gone.
+  // It only fails if the printing does, at a name or a choice that the script doesn't have, at a
+  // `back` with nothing to undo, or if the choices were meant for a scene that's gone.
   claim every scenes: List<Scene> {
     if is_packed(file, scenes) { never fails packed.Damaged }
   }
@@ -159,28 +165,36 @@ fn play_file(file: [u8], start: Start, choices: [Choice]) -> u32 {
   claim every scenes: List<Scene> {
     if fails NoSuchChoice { step, .. } and is_packed(file, scenes) {
       first_scene(scenes, start) is some(first)
-        and 1 <= step <= choices.size
-        and script.scene_after(scenes, first, choices[..step]) is none
+        and 1 <= step <= steps.size
+        and routes.scene_after(scenes, first, steps[..step]) is none
+    }
+  }
+
+  claim every scenes: List<Scene> {
+    if fails NothingToUndo { step } and is_packed(file, scenes) {
+      first_scene(scenes, start) is some(first)
+        and 1 <= step <= steps.size
+        and routes.scene_after(scenes, first, steps[..step]) is none
     }
   }
 
   story = packed.open(file)
   place = places.find(story, start)
-  move = place.moved_back else return print_route(story, place.scene, choices)
+  move = place.moved_back else return print_route(story, place.scene, steps)
   Log.line("storypack: {system.unquoted_line("{move}")}")
   last = print_route(story, place.scene, [])
-  if not choices.is_empty() { fail ChoicesNotTaken {} }
+  if not steps.is_empty() { fail ChoicesNotTaken {} }
   last
 }
 
-fn print_route(story: Packed, first: u32, choices: [Choice]) -> u32
-    fails packed.Damaged | NoSuchChoice | io.Error {
+fn print_route(story: Packed, first: u32, steps: [Step]) -> u32
+    fails packed.Damaged | NoSuchChoice | NothingToUndo | io.Error {
   require first < story.scene_count
   claim if succeeds { result < story.scene_count }
   claim every scenes: List<Scene> {
     if succeeds and tells(story, scenes) {
-      io.printed() == script.transcript(scenes, first, choices)
-        and script.scene_after(scenes, first, choices) == result
+      io.printed() == routes.transcript(scenes, first, steps)
+        and routes.scene_after(scenes, first, steps) == result
     }
   }
 
@@ -190,21 +204,37 @@ fn print_route(story: Packed, first: u32, choices: [Choice]) -> u32
 
   claim every scenes: List<Scene> {
     if fails NoSuchChoice { step, .. } and tells(story, scenes) {
-      1 <= step <= choices.size and script.scene_after(scenes, first, choices[..step]) is none
+      1 <= step <= steps.size and routes.scene_after(scenes, first, steps[..step]) is none
     }
   }
 
-  var player = Player.start_at(story, first)
+  claim every scenes: List<Scene> {
+    if fails NothingToUndo { step } and tells(story, scenes) {
+      1 <= step <= steps.size and routes.scene_after(scenes, first, steps[..step]) is none
+    }
+  }
+
+  // The scenes at which choices were taken that can be undone. They aren't in the reported memory,
+  // so they're only listed for a run that goes back.
+  goes_back = steps.has(:back)
+  var forks = List<u32>(), player = Player.start_at(story, first)
   io.write_stdout(player.text())
-  for index, choice in choices {
+  for index, step in steps {
     invariant every scenes: List<Scene> {
       if tells(story, scenes) {
-        script.scene_after(scenes, first, choices[..index]) == player.scene()
-          and io.printed() == script.transcript(scenes, first, choices[..index])
+        routes.scene_after(scenes, first, steps[..index]) == player.scene()
+          and io.printed() == routes.transcript(scenes, first, steps[..index])
       }
     }
 
-    if not player.choose(choice - 1) { fail NoSuchChoice { step: index + 1, choice } }
+    match step {
+      :choice(choice) => {
+        if goes_back { forks.push(u32(player.scene())) }
+        if not player.choose(choice - 1) { fail NoSuchChoice { step: index + 1, choice } }
+      }
+      :back => player.go_to(forks.pop() else fail NothingToUndo { step: index + 1 })
+    }
+
     io.write_stdout(player.text())
   }
 

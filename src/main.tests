@@ -347,3 +347,101 @@ test "two readers who share a save each see a whole one" with scenarios {
     )
   })
 }
+
+const house = """
+  == gate -> garden back
+  The gate of the old house is open.
+  == garden -> pond shed
+  The garden has run wild.
+  == pond
+  A heron stands in the pond.
+  == shed -> loft
+  The shed smells of tar.
+  == loft
+  The letters are in the loft.
+  == back -> cellar
+  The back door is ajar.
+  == cellar
+  The cellar is flooded.
+
+  """
+
+const gate = "The gate of the old house is open.\n"
+const garden = "The garden has run wild.\n"
+const pond = "A heron stands in the pond.\n"
+const shed = "The shed smells of tar.\n"
+const loft = "The letters are in the loft.\n"
+const back_door = "The back door is ajar.\n"
+const cellar = "The cellar is flooded.\n"
+
+fn with_house(commands: fn()) {
+  with_tool(() => {
+    write_file("house.story", house)
+    packing = run_command("pack house.story -o house")
+    expect packing.exit_code == 0 and packing.stdout == ""
+    commands()
+  })
+}
+
+test "back undoes a choice, even at an ending, and several go further" with scenarios {
+  with_house(() => {
+    expect run_command("play house 1 2 back 1")
+      == CommandResult { stdout: "{gate}{garden}{shed}{garden}{pond}" }
+    expect run_command("play house 1 1 back 2 1 back back back 2") == CommandResult {
+      stdout: "{gate}{garden}{pond}{garden}{shed}{loft}{shed}{garden}{gate}{back_door}",
+    }
+
+    expect run_command("play house 1 back --from back")
+      == CommandResult { stdout: "{back_door}{cellar}{back_door}" }
+  })
+}
+
+test "back counts as a step, and can't undo a choice that isn't there" with scenarios {
+  with_house(() => {
+    for rest in ["", " back"] {
+      expect run_command("play house 2 back 1 9{rest}") == CommandResult {
+        ..refusal(1, "at step 4, the scene has no choice 9"),
+        stdout: "{gate}{back_door}{gate}{garden}",
+      }
+    }
+  })
+}
+
+test "a run has nothing to undo at first, wherever it begins" with scenarios {
+  with_house(() => {
+    expect run_command("play house 1 2 1 back --save slot")
+      == CommandResult { stdout: "{gate}{garden}{shed}{loft}{shed}" }
+    expect run_command("play house 1 back back 1 --resume slot --save slot") == CommandResult {
+      ..refusal(1, "at step 3, there's no choice to undo"),
+      stdout: "{shed}{loft}{shed}",
+    }
+
+    expect read_file_bytes("slot") == save_of(["shed", "garden", "gate"])
+    nothing = refusal(1, "at step 1, there's no choice to undo")
+    expect run_command("play house back") == CommandResult { ..nothing, stdout: gate }
+    expect run_command("play house back --from loft") == CommandResult { ..nothing, stdout: loft }
+  })
+}
+
+test "a reader who's moved back can't go back" with scenarios {
+  with_save(() => {
+    before = read_file_bytes("slot")
+    for steps in ["back", "1 back"] {
+      expect run_command("play second {steps} --resume slot --save slot")
+        == run_command("play second 1 --resume slot")
+      expect read_file_bytes("slot") == before
+    }
+  })
+}
+
+test "a step is a number from 1, or back in lower case" with scenarios {
+  with_house(() => {
+    for word in ["Back", "BACK", "bac", "backs", "0", "-1", "1.0", "9223372036854775808"] {
+      refused = run_command("play house 1 {word}")
+      expect refused.exit_code == 2 and refused.stdout == ""
+    }
+
+    expect run_command("play house +1 02") == CommandResult { stdout: "{gate}{garden}{shed}" }
+    expect run_command("play --help").stdout.contains("back to undo")
+  })
+}

@@ -11,49 +11,6 @@ must not panic
 // The story starts at the first scene. A choice is a position in the list of scenes.
 pub data Scene { name: Text, choices: List<Int> = [], text: List<u8> = [] }
 
-// Where these choices, which count from 1, lead from the first scene shown. It's none if one isn't
-// there.
-pub spec fn scene_after(scenes: [Scene], first: Int, choices: [Int]) -> Int? {
-  last = choices.last() else return first
-  from = try scene_after(scenes, first, choices[..choices.size - 1])
-  (try scenes.get(from)).choices.get(last - 1)
-}
-
-// The text of each scene along the way.
-pub spec fn transcript(scenes: [Scene], first: Int, choices: [Int]) -> [u8] {
-  earlier = if choices.is_empty() {
-    []
-  } else {
-    transcript(scenes, first, choices[..choices.size - 1])
-  }
-
-  number = scene_after(scenes, first, choices) else return earlier
-  scene = scenes.get(number) else return earlier
-  earlier + scene.text
-}
-
-// A reader who stops at a scene, and begins there again, sees just what they'd have seen from it
-// on.
-pub proof fn stopping_changes_nothing(
-  scenes: [Scene],
-  first: Int,
-  earlier: [Int],
-  stop: Int,
-  later: [Int],
-) {
-  require scene_after(scenes, first, earlier) == stop, 0 <= stop < scenes.size
-  claim scene_after(scenes, stop, later) == scene_after(scenes, first, earlier + later)
-  claim scenes[stop].text.is_prefix_of(transcript(scenes, stop, later))
-  claim transcript(scenes, first, earlier + later)
-    == transcript(scenes, first, earlier)
-      + transcript(scenes, stop, later)[scenes[stop].text.size..]
-  decreases later.size
-
-  if not later.is_empty() {
-    stopping_changes_nothing(scenes, first, earlier, stop, later[..later.size - 1])
-  }
-}
-
 pub type Problem =
   | no_scenes
   | text_before_heading(line: Int)
