@@ -1,6 +1,10 @@
 // These tests run the real main on a simulated machine.
+import random
 import server/scenarios { CommandResult, check_all_or_nothing, check_concurrent, read_file }
 import server/scenarios { main_host, read_file_bytes, run_command, write_file }
+import ./dominators
+import ./plan
+import ./stories
 
 const story = "== fork -> left right\nFog.\n== left -> fork\nA wall.\n== right\nThe sea.\n"
 
@@ -443,5 +447,43 @@ test "a step is a number from 1, or back in lower case" with scenarios {
 
     expect run_command("play house +1 02") == CommandResult { stdout: "{gate}{garden}{shed}" }
     expect run_command("play --help").stdout.contains("back to undo")
+  })
+}
+
+test "a route with back prints what a plain reader sees, and saves as if nothing was undone" (
+  seed: Int,
+) with scenarios {
+  set_time_limit(120s)
+  scenes = stories.random_story(seed, 10)
+  var rng = random.new(seed), path: List<Int> = [rng.below(scenes.size)]
+  var steps = "", kept = List<Int>(), seen = copy scenes[path[0]].text
+  for _ in 0..30 {
+    choices = scenes[path[path.size - 1]].choices
+    if not choices.is_empty() and (kept.is_empty() or rng.below(3) > 0) {
+      choice = rng.below(choices.size)
+      path.push(choices[choice])
+      kept.push(choice + 1)
+      steps.add(" {choice + 1}")
+    } else if kept.pop() is not none {
+      _ = path.pop()
+      steps.add(" back")
+    } else {
+      break
+    }
+
+    seen.extend(scenes[path[path.size - 1]].text)
+  }
+
+  tree = dominators.find(scenes)
+  (_, least_memory) = plan.fullest_scene(plan.plain_blocks(scenes), tree)
+  file = packer.pack(scenes, least_memory + rng.below(200)).file
+  scenarios.run(main, autostart: false, () => {
+    write_file("packed", file)
+    command = "play packed --from {scenes[path[0]].name}"
+    expect run_command("{command}{steps} --save undone")
+      == CommandResult { stdout: seen.utf8_lossy() }
+    direct = kept.map(choice => " {choice}").join("")
+    expect run_command("{command}{direct} --save direct").exit_code == 0
+    expect read_file_bytes("undone") == read_file_bytes("direct")
   })
 }
