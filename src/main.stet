@@ -165,16 +165,18 @@ fn play_file(file: [u8], start: Start, steps: [Step]) -> u32 {
   claim every scenes: List<Scene> {
     if fails NoSuchChoice { step, .. } and is_packed(file, scenes) {
       first_scene(scenes, start) is some(first)
-        and 1 <= step <= steps.size
-        and routes.scene_after(scenes, first, steps[..step]) is none
+        and routes.stops_at(scenes, first, steps, step)
+        and steps[step - 1] is :choice(_)
+        and io.printed() == routes.transcript(scenes, first, steps[..step - 1])
     }
   }
 
   claim every scenes: List<Scene> {
     if fails NothingToUndo { step } and is_packed(file, scenes) {
       first_scene(scenes, start) is some(first)
-        and 1 <= step <= steps.size
-        and routes.scene_after(scenes, first, steps[..step]) is none
+        and routes.stops_at(scenes, first, steps, step)
+        and steps[step - 1] is :back
+        and io.printed() == routes.transcript(scenes, first, steps[..step - 1])
     }
   }
 
@@ -204,13 +206,17 @@ fn print_route(story: Packed, first: u32, steps: [Step]) -> u32
 
   claim every scenes: List<Scene> {
     if fails NoSuchChoice { step, .. } and tells(story, scenes) {
-      1 <= step <= steps.size and routes.scene_after(scenes, first, steps[..step]) is none
+      routes.stops_at(scenes, first, steps, step)
+        and steps[step - 1] is :choice(_)
+        and io.printed() == routes.transcript(scenes, first, steps[..step - 1])
     }
   }
 
   claim every scenes: List<Scene> {
     if fails NothingToUndo { step } and tells(story, scenes) {
-      1 <= step <= steps.size and routes.scene_after(scenes, first, steps[..step]) is none
+      routes.stops_at(scenes, first, steps, step)
+        and steps[step - 1] is :back
+        and io.printed() == routes.transcript(scenes, first, steps[..step - 1])
     }
   }
 
@@ -220,10 +226,20 @@ fn print_route(story: Packed, first: u32, steps: [Step]) -> u32
   var forks = List<u32>(), player = Player.start_at(story, first)
   io.write_stdout(player.text())
   for index, step in steps {
+    invariant every fork in forks { fork < story.scene_count }
     invariant every scenes: List<Scene> {
       if tells(story, scenes) {
-        routes.scene_after(scenes, first, steps[..index]) == player.scene()
-          and io.printed() == routes.transcript(scenes, first, steps[..index])
+        routes.path_after(scenes, first, steps[..index]) is some(path)
+          and path.last() == player.scene()
+          and if goes_back {
+            path.size == forks.size + 1 and every at, fork in forks { path[at] == fork }
+          }
+      }
+    }
+
+    invariant every scenes: List<Scene> {
+      if tells(story, scenes) {
+        io.printed() == routes.transcript(scenes, first, steps[..index])
       }
     }
 

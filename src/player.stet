@@ -1,7 +1,7 @@
 // Plays a packed script in one buffer, of just the size that the script says it needs.
 import ./expected { can_enter, stack_at, tells }
 import ./packed { BadField, Damaged, Head, Packed }
-import ./script { Scene }
+import ./script { Scene, leads_to }
 import ./stack { Stack }
 import ./trail { Trail }
 
@@ -55,20 +55,30 @@ pub fn Player.go_to(edit self, goal: u32) fails Damaged {
   claim @story == old @story
   claim if succeeds { @is_at_a_scene() }
   claim every scenes: List<Scene> {
-    if tells(@story, scenes) and (old @scene() == 0 or scenes[goal].choices.has(old @scene())) {
+    if tells(@story, scenes) and (old @scene() == 0 or leads_to(scenes, goal, old @scene())) {
       succeeds and @scene() == goal
     }
   }
 
   if goal == @scene() { return }
   story = @story
+  spec can_go = stack_at(story, goal) is some(held) and can_enter(story, held, @scene())
+  proof if can_go and stack_at(story, goal) is some(held) {
+    expected.parent_is_in_reach(story, goal, held, @head)
+  }
+
+  proof expected.holds_every_ancestor(story, @scene(), @stack, 1)
+  proof expected.holds_every_ancestor(story, @scene(), @stack, 2)
 
   // If the goal is the parent itself, it's still unpacked, since its text may have been dropped.
   count = max(trail.steps_up(story, goal, @head.parent), 1)
   var path = Trail.new(story, goal)
   for steps in reverse 0..count {
     invariant every scenes: List<Scene> {
-      if tells(story, scenes) and steps < count { @scene() == story.ancestor(goal, steps) }
+      if tells(story, scenes) and can_go {
+        @stack.holds(story.ancestor(goal, steps))
+          and (steps == count or @scene() == story.ancestor(goal, steps))
+      }
     }
 
     proof if story.has_heads() { story.one_step_more(goal, steps) }

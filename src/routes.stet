@@ -1,5 +1,5 @@
 // The steps that a reader takes through a story, and what they should see on the way.
-import ./script { Scene }
+import ./script { Scene, leads_to }
 
 // Choices count from 1. `back` undoes the latest one that hasn't been undone yet.
 pub type Step = choice(Choice) | back
@@ -26,7 +26,9 @@ pub Step is FromText {
 // The first scene, and then where each choice led that hasn't been undone. It's none if a choice
 // isn't there, or there's none to undo.
 pub spec fn path_after(scenes: [Scene], first: Int, steps: [Step]) -> [Int]? {
-  claim if result is some(path) { path.size > 0 }
+  claim if result is some(path) {
+    path.size > 0 and every at in 1..path.size { leads_to(scenes, path[at - 1], path[at]) }
+  }
 
   last = steps.last() else return [first]
   path = try path_after(scenes, first, steps[..steps.size - 1])
@@ -39,6 +41,13 @@ pub spec fn path_after(scenes: [Scene], first: Int, steps: [Step]) -> [Int]? {
 // Where these steps lead from the first scene shown.
 pub spec fn scene_after(scenes: [Scene], first: Int, steps: [Step]) -> Int? {
   (try path_after(scenes, first, steps)).last()
+}
+
+// Whether this step, counting from 1, is the first that can't be taken.
+pub spec fn stops_at(scenes: [Scene], first: Int, steps: [Step], step: Int) -> Bool {
+  1 <= step <= steps.size
+    and scene_after(scenes, first, steps[..step - 1]) is not none
+    and scene_after(scenes, first, steps[..step]) is none
 }
 
 // The text of each scene along the way.
@@ -64,6 +73,11 @@ pub proof fn stopping_changes_nothing(
   }
 
   claim scene_after(scenes, stop, later) == scene_after(scenes, first, earlier + later)
+  claim if path_after(scenes, first, earlier) is some(before)
+      and path_after(scenes, stop, later) is some(after) {
+    path_after(scenes, first, earlier + later) == before[..before.size - 1] + after
+  }
+
   claim scenes[stop].text.is_prefix_of(transcript(scenes, stop, later))
   claim transcript(scenes, first, earlier + later)
     == transcript(scenes, first, earlier)
@@ -72,5 +86,35 @@ pub proof fn stopping_changes_nothing(
 
   if not later.is_empty() {
     stopping_changes_nothing(scenes, first, earlier, stop, later[..later.size - 1])
+  }
+}
+
+// The steps, with each `back` struck out along with the choice that it undoes.
+pub spec fn without_undone(steps: [Step]) -> [Step] {
+  claim every step in result { step is not :back }
+
+  last = steps.last() else return []
+  kept = without_undone(steps[..steps.size - 1])
+  if last is not :back { return kept + [last] }
+  if kept.is_empty() { [] } else { kept[..kept.size - 1] }
+}
+
+// After going back, a reader's steps lead to the same scenes as if they'd never taken the choices
+// that were undone.
+pub proof fn undone_choices_leave_no_trace(
+  scenes: [Scene],
+  first: Int,
+  earlier: [Step],
+  later: [Step],
+) {
+  require scene_after(scenes, first, earlier) is not none
+  claim path_after(scenes, first, earlier + later)
+    == path_after(scenes, first, without_undone(earlier) + later)
+  decreases earlier.size + later.size
+
+  if not later.is_empty() {
+    undone_choices_leave_no_trace(scenes, first, earlier, later[..later.size - 1])
+  } else if not earlier.is_empty() {
+    undone_choices_leave_no_trace(scenes, first, earlier[..earlier.size - 1], [])
   }
 }

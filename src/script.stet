@@ -11,6 +11,10 @@ must not panic
 // The story starts at the first scene. A choice is a position in the list of scenes.
 pub data Scene { name: Text, choices: List<Int> = [], text: List<u8> = [] }
 
+pub spec fn leads_to(scenes: [Scene], from: Int, to: Int) -> Bool {
+  scenes.get(from) is some(scene) and scene.choices.has(to)
+}
+
 pub type Problem =
   | no_scenes
   | text_before_heading(line: Int)

@@ -127,6 +127,20 @@ pub proof fn start_is_in_reach(story: Packed, scene: Int, stack: Stack) {
   )
 }
 
+// If one scene can be entered from another, its parent is on the way up from that other.
+pub proof fn parent_is_in_reach(story: Packed, from: Int, stack: Stack, to: Head) {
+  require stack_at(story, from) == stack, can_enter(story, stack, to.scene)
+  require story.head_of(to.scene) == to
+  claim any steps in 0..story.scene_count { story.ancestor(from, steps) == to.parent }
+
+  start_is_in_reach(story, from, stack)
+  prove every level in 0..stack.depth {
+    stack.scene_at(level) == story.ancestor(from, stack.depth - 1 - level)
+  } by {
+    holds_an_ancestor(story, from, stack, level)
+  }
+}
+
 // Popping down to a scene's frame gives just the stack that the scene left.
 pub proof fn popping_goes_back(story: Packed, scene: Int, stack: Stack, popped: Stack) {
   require stack_at(story, scene) == stack, stack.rests_on(popped)
