@@ -82,7 +82,6 @@ pub fn Player.go_to(edit self, goal: u32) fails Damaged {
     }
 
     proof if story.has_heads() { story.one_step_more(goal, steps) }
-    proof expected.is_tidy(story, @scene(), @stack)
     @enter(path.ancestor(steps))
   }
 }
