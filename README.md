@@ -22,7 +22,21 @@ The report goes to standard error. **The reported memory leaves out the packed s
 tables,** and so does `--memory`. `play` holds those too: the whole file, and about 1 KB of tables.
 
 The exit code is 1 for a bad script, a limit that can't be met, a damaged file or save, or a scene
-or a choice that isn't there. It's 2 for a bad command line or a failed read or write.
+or a choice that isn't there, even one to undo. It's 2 for a bad command line or a failed read or
+write.
+
+## Taking a choice back
+    $ ./storypack play lighthouse.pack 1 2 back 1   # prints five scenes, and ends where 1 1 does
+
+The word `back`, in lower case, can stand wherever a choice's number can. It undoes the latest
+choice that hasn't been undone yet, and prints again the scene where that was taken. It works at an
+ending too, and several in a row go further back. Each counts as a step in messages.
+
+Only this run's choices can be undone, so there are none at first, even after `--from` or
+`--resume`. With none left, `play` stops there, names the step and exits with 1.
+
+The scenes are unpacked again in the reported memory. A run with `back` also keeps a list with 4
+bytes for each choice that it could undo. Like the command line, **that list isn't counted.**
 
 ## Saving a reader's place
     $ ./storypack play lighthouse.pack 1 2 --save slot              # save at the last scene printed
@@ -37,7 +51,7 @@ later edition, however that was rewritten or packed:
 - If the edition has a scene of the saved name, play begins there.
 - Otherwise the reader is moved back to the nearest of the saved dominators whose name is left, and
   standard error names both scenes. Any choices were meant for another scene, so then the scene is
-  printed, no choice is taken, nothing is saved and the exit code is 1.
+  printed, no choice or `back` is taken, nothing is saved and the exit code is 1.
 - If none of those names is left, nothing is printed and the exit code is 1.
 
 **Only names are compared.** So a renamed scene counts as cut, and another story's save is accepted
@@ -76,6 +90,10 @@ At the end of 100,000 scenes in a line, `--from`, `--save` and `--resume` take a
 save has 1 MB of names. Getting to a scene takes the reported memory and a few fixed variables.
 Looking up names, and reading and writing a save, take more memory, which isn't counted.
 
+A `back` usually costs what a choice does, and 88,000 choices and as many `back`s take 0.4 s. But it
+has to unpack each dominator that the undone choice let go. Undoing a jump from the end of that line
+to its start takes 0.06 s, each time.
+
 ## How sure it is
 **Checked on every run of `pack`,** before anything is written. It's proved that these aren't skipped.
 - Each choice leads to a scene whose nearest dominator is the scene being left, or dominates it.
@@ -86,13 +104,18 @@ Looking up names, and reading and writing a save, take more memory, which isn't 
   it. The sum that gives that length is only tested, against really writing the file.
 
 **Proved of any file that has passed those checks**
-- From any scene and by any route, with or without loops, `play` prints each scene's exact text and
-  nothing else. So a reader who begins again at a scene sees what they'd have seen without stopping.
+- From any scene and by any route, with or without loops or `back`, `play` prints each scene's exact
+  text and nothing else. So a reader who begins again at a scene sees what they'd have seen without
+  stopping, unless they try to go back past it.
+- After going back, a reader's steps lead to the same scenes as if they'd never taken the choices
+  that were undone.
 - Apart from reading and writing files, `play` only fails if the printing does, at a name or a
-  choice that the script doesn't have, or if a reader who's moved back gave choices.
+  choice that the script doesn't have, at a `back` with nothing to undo, or if a reader who's moved
+  back gave any steps. If it fails at a step, that's the first that can't be taken, and it has
+  printed just the scenes before it.
 - A save is made of its scene's name, and then only names of scenes that no route to it can skip.
 - `play` begins at the scene that's named, or at the first of a save's names that the edition has. A
-  reader who's moved back sees that one scene, and takes no choice.
+  reader who's moved back sees that one scene, and takes no step.
 - A copy only reads the scene's own frame or one that's held below it, and each of those belongs to
   a scene that no route to this one can skip.
 - The reported saving isn't negative. Nothing checks the size without prefaces that it's measured
@@ -102,9 +125,10 @@ Looking up names, and reading and writing a save, take more memory, which isn't 
 - `play` can't crash, short of running out of memory. That leaves out turning a save's names into
   bytes, which is only tested. Opening the file, finding the first scene and each move come to an
   end. A forged header can still make it reserve a buffer of up to 4 GiB.
-- Every byte of the player's buffer at a scene is the same by any route, or if play began there. The
-  buffer is always the size that the header gives. Taking a choice allocates nothing, and nor does
-  getting from the start to the first scene.
+- Every byte of the player's buffer at a scene is the same by any route, with or without `back`, or
+  if play began there. The buffer is always the size that the header gives. The player allocates
+  nothing to take a choice, to go back, or to get from the start to the first scene. That leaves out
+  `play`'s list of the choices to undo.
 - No save is written until all the scenes have been printed.
 
 It's also proved that reading a script or a save can't crash on any bytes.
@@ -118,7 +142,10 @@ Nothing is proved of how the packer searches, so a bug there would show as a wor
 - A valid story does pack, at any limit down to the least that a refusal names, and always to the
   same file.
 - `--memory` is the limit that's checked, and the report prints the memory that was checked.
-- `play` fails at a choice that isn't there, after printing the scenes before it.
+- The command line's words are read as the right steps, and a step that can't be taken gives exit
+  code 1 and its message.
+- After going back, the save is the same as if the undone choices had never been taken.
+- Going back stays quick in a deep story. That's tried with 80,000 steps among 100,000 scenes.
 - `--from` and `--resume` pass on the name or the save that was given.
 - `--save` writes the names for the last scene printed, nearest first and with no dominator missing,
   and `--resume` reads back the same names. Saves follow FORMAT.md.
