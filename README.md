@@ -95,48 +95,49 @@ has to unpack each dominator that the undone choice let go. Undoing a jump from 
 to its start takes 0.06 s, each time.
 
 ## How sure it is
-**Checked on every run of `pack`,** before anything is written. It's proved that these aren't skipped.
-- Each choice leads to a scene whose nearest dominator is the scene being left, or dominates it.
+**Checked on every run of `pack`.** It's proved that the packer gives no file that fails these.
+- No route can skip a scene that's counted as a dominator.
 - The real player visits each scene once, and gets its exact name, choices and text.
 - The player's buffer is just the size that's reported and is within the limit, and the scene that
   the report names fills it.
 - Each phrase in the file is copied at least twice, and the file would be a whole byte longer without
-  it. The sum that gives that length is only tested, against really writing the file.
+  that one phrase. The sum that gives that length is only tested, against really writing the file.
 
 **Proved of any file that has passed those checks**
 - From any scene and by any route, with or without loops or `back`, `play` prints each scene's exact
   text and nothing else. So a reader who begins again at a scene sees what they'd have seen without
   stopping, unless they try to go back past it.
+- A scene copies only from its own text and preface, and from those of scenes that no route to it
+  can skip.
 - After going back, a reader's steps lead to the same scenes as if they'd never taken the choices
   that were undone.
-- Apart from reading and writing files, `play` only fails if the printing does, at a name or a
-  choice that the script doesn't have, at a `back` with nothing to undo, or if a reader who's moved
-  back gave any steps. If it fails at a step, that's the first that can't be taken, and it has
-  printed just the scenes before it.
-- A save is made of its scene's name, and then only names of scenes that no route to it can skip.
 - `play` begins at the scene that's named, or at the first of a save's names that the edition has. A
   reader who's moved back sees that one scene, and takes no step.
-- A copy only reads the scene's own frame or one that's held below it, and each of those belongs to
-  a scene that no route to this one can skip.
-- The reported saving isn't negative. Nothing checks the size without prefaces that it's measured
-  from.
+- Once `play` has accepted its command line and read its files, only these can stop it before it
+  saves: a failure to print, a name or a choice that the story doesn't have, a `back` with nothing to
+  undo, or steps given by a reader who's moved back.
+- If `play` stops at a step, that's the first that can't be taken, and it has printed just the scenes
+  before it.
+- The names chosen for a scene's save are its own, and then only those of scenes that no route to it
+  can skip. Writing them to the file and reading them back are only tested.
+- The reported saving isn't negative. Nothing checks that it's the right amount.
 
-**Proved of any file at all,** even a damaged one with a forged checksum
-- `play` can't crash, short of running out of memory. That leaves out turning a save's names into
-  bytes, which is only tested. Opening the file, finding the first scene and each move come to an
-  end. A forged header can still make it reserve a buffer of up to 4 GiB.
-- Every byte of the player's buffer at a scene is the same by any route, with or without `back`, or
-  if play began there. The buffer is always the size that the header gives. The player allocates
-  nothing to take a choice, to go back, or to get from the start to the first scene. That leaves out
-  `play`'s list of the choices to undo.
+**Proved of any file at all.** That includes a *forged* one, which has been changed and given a
+checksum to match. A forged file can still print wrong text, or ask for gigabytes of memory.
+- Reading a script or a save can't crash, and nor can playing, short of running out of memory.
+  Reading the command line, printing error messages and writing a save are only tested.
+- Opening the file, finding the first scene and taking a step never loop forever.
+- The player's buffer is always the size that the file asks for. At a scene, it holds the same bytes
+  by any route, with or without `back`, or if play began there.
+- The player allocates nothing more to take a choice, to go back, or to get to its first scene. That
+  leaves out `play`'s list of the choices to undo.
 - No save is written until all the scenes have been printed.
-
-It's also proved that reading a script or a save can't crash on any bytes.
 
 **Where the proofs stop.** They run from the scenes that were read to the file's bytes, and from
 those bytes to what `play` prints. They're about this program's player, and not about FORMAT.md.
 Nothing is proved of how the packer searches, so a bug there would show as a worse file, or as a
-`pack` that stops and writes nothing.
+`pack` that stops and writes nothing. In particular, **a phrase that would pay and would fit may not
+be lifted.** REVIEWS.md has a story where that makes the file 40 times as large.
 
 **Only tested**
 - A valid story does pack, at any limit down to the least that a refusal names, and always to the
