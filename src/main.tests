@@ -223,6 +223,14 @@ test "the packed script is never overwritten by a save" with scenarios {
   })
 }
 
+test "a script is never overwritten by a save" with scenarios {
+  with_tool(() => {
+    refused = run_command("play old --save story")
+    expect read_file("story") == story
+    expect refused.exit_code == 2 and refused.stdout == "" and refused.stderr.contains("story")
+  })
+}
+
 // Runs a test's commands on a machine that has both editions, and a `slot` saved at the stairs.
 fn with_save(commands: fn()) {
   with_tool(() => {
