@@ -1,4 +1,5 @@
 // These tests run the real main on a simulated machine.
+import file_details
 import random
 import server/scenarios { CommandResult, check_all_or_nothing, check_concurrent, read_file }
 import server/scenarios { main_host, read_file_bytes, run_command, write_file }
@@ -228,6 +229,46 @@ test "a script is never overwritten by a save" with scenarios {
     refused = run_command("play old --save story")
     expect read_file("story") == story
     expect refused.exit_code == 2 and refused.stdout == "" and refused.stderr.contains("story")
+  })
+}
+
+type MagicSize = Int where 0 <= it <= 4
+
+test "a save replaces only an empty file or a save, however damaged" (
+  magic_size: MagicSize,
+  rest: List<u8>,
+  is_linked: Bool,
+  resumes: Bool,
+) with scenarios {
+  set_time_limit(120s)
+  earlier = concat(["BSS1".first_bytes(magic_size), rest])
+  with_tool(() => {
+    write_file("slot", earlier)
+    write_file("place", save_of(["a"]))
+    main_host().edit_disk(disk => {
+      with Fs, Disk, FileInfo, FileControl = edit disk { file_details.make_symlink("slot", "link") }
+    })
+
+    name = if is_linked { "link" } else { "slot" }
+    done = run_command("play old --save {name}{if resumes { " --resume place" } else { "" }}")
+    if earlier.is_empty() or earlier.starts_with("BSS1") {
+      expect done == CommandResult { stdout: "Hi.\n" } and read_file_bytes("slot") == save_of(["a"])
+    } else {
+      expect read_file_bytes("slot") == earlier
+      expect done.exit_code == 2 and done.stdout == "" and done.stderr.contains(name)
+    }
+  })
+}
+
+test "a file that can't be read isn't replaced by a save" with scenarios {
+  with_tool(() => {
+    write_file("slot", "BSS1")
+    main_host().edit_disk(disk => {
+      with Fs, Disk, FileInfo, FileControl = edit disk { file_details.chmod("slot", 0o200) }
+    })
+
+    expect run_command("play old --save slot") == refusal(2, `"slot": access is denied`)
+    expect read_file("slot") == "BSS1"
   })
 }
 

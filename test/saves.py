@@ -80,3 +80,36 @@ os.close(reader)
 command = [os.environ["PROGRAM"], "play", "odd", "1", "--save", slot]
 done = subprocess.run(command, stdout=writer, stderr=subprocess.DEVNULL, timeout=120)
 assert done.returncode == 2 and slot.read_bytes() == before
+
+# Devices and pipes aren't replaced, so they needn't hold a save. Nor is a stream that leads to a file.
+save = reference.save(["a"])
+command = [os.environ["PROGRAM"], "play", "odd", "--save"]
+assert play("odd", "--save", "/dev/null") == (0, "", "")
+assert subprocess.check_output(command + ["/dev/stdout"], timeout=120) == save
+log = Path("log")
+for stream in ["/dev/stdout", "/dev/stderr", "/dev/fd/1", "/dev/fd/2"]:
+    log.write_bytes(b"Earlier.\n")
+    with log.open("ab") as out:
+        subprocess.run(command + [stream], stdout=out, stderr=out, check=True, timeout=120)
+    assert log.read_bytes() == b"Earlier.\n" + save
+
+# Any other descriptor's file would be emptied.
+with log.open("ab") as out:
+    name = f"/dev/fd/{out.fileno()}"
+    done = subprocess.run(command + [name], pass_fds=[out.fileno()], capture_output=True, timeout=120)
+assert done.returncode == 2 and log.read_bytes() == b"Earlier.\n" + save
+
+# A file that's written while the scenes are being printed is spared too. This scene fills the pipe.
+text = "a" * 2_000_000 + "\n"
+pack("long", "== a\n" + text)
+command = [os.environ["PROGRAM"], "play", "long", "--save", "late"]
+with subprocess.Popen(command, stdout=subprocess.PIPE, stderr=subprocess.DEVNULL) as playing:
+    first = playing.stdout.read(1)
+    Path("late").write_text("A new chapter.\n")
+    assert first + playing.stdout.read() == text.encode()
+assert playing.returncode == 2 and Path("late").read_text() == "A new chapter.\n"
+
+# Only a file's first bytes are read, so a damaged save of any size is replaced at once.
+Path("huge").write_bytes(b"BSS1")
+os.truncate("huge", 1 << 36)
+assert play("odd", "--save", "huge")[0] == 0 and Path("huge").read_bytes() == save
