@@ -1,10 +1,7 @@
 # Notes
 
 ## Open questions about the spec
-1. Is it right that the reported memory leaves out the list of choices that `back` can undo? A route
-   with loops has no longest length, so no report could cover that list without a limit on `back`.
-   For now it counts as part of the command line: it has 4 bytes for each choice that hasn't been
-   undone, and a run without `back` has no list.
+None.
 
 ## Rules that must always hold
 1. Every scene unpacks to its exact text by any route, including routes with loops.
@@ -23,6 +20,7 @@
     the new.
 11. After going back, a reader's choices lead to the same scenes, and give the same save, as if
     they'd never taken the ones that were undone.
+12. `--save` never replaces a file that has something other than a save in it.
 
 ## Other rules
 - A script with a scene that no route reaches is refused, and the scene is named.
@@ -65,6 +63,8 @@
   `unpack` and `inspect` also refuse such a file if its dominators or its memory are wrong.
 - `pack` refuses to write over its own script, and `play --save` over its packed script, by any
   path.
+- `--save` looks at its file before anything is printed, and again just before it writes. It doesn't
+  look at `/dev/stdout`, `/dev/stderr`, `/dev/fd/1` or `/dev/fd/2`, which it only adds to.
 - `play` prints the scenes as far as a choice that isn't there, or a `back` with nothing to undo,
   and then fails, whatever steps follow. Its message counts each `back` as a step.
 - Going back uses the player's one buffer. It unpacks the scene again, with those of its dominators

@@ -45,6 +45,8 @@ bytes for each choice that it could undo. Like the command line, **that list isn
 
 `--from` and `--resume` print their scene, and then follow the choices. Give one or the other.
 `--save` is only written if the rest of the run succeeds, and can't be the packed script.
+It replaces a regular file only if that's empty or begins with `BSS1`, as even a damaged save does.
+Any other, or one that can't be read, is refused before anything is printed, with exit code 2.
 
 A save has the names of its scene and of that scene's dominators, and no text. It also works with a
 later edition, however that was rewritten or packed:
@@ -150,6 +152,7 @@ be lifted.** REVIEWS.md has a story where that makes the file 40 times as large.
 - `--from` and `--resume` pass on the name or the save that was given.
 - `--save` writes the names for the last scene printed, nearest first and with no dominator missing,
   and `--resume` reads back the same names. Saves follow FORMAT.md.
+- `--save` replaces no regular file but an empty one or a save.
 - A damaged save is refused. A run that fails leaves the earlier save, and a kill or a power cut
   leaves the old one or the new.
 - Beginning at a scene unpacks no scene that could be skipped, and takes under two seconds at the

@@ -80,9 +80,12 @@ fn play(packed_path: Path, steps: [Step], options: PlayOptions) {
   claim before write_save(_, _) { play_file returned _ }
   claim never uses files except [files.read, write_save]
 
-  save_path = options.save?.path()
-  if save_path is some(out) and io.is_same_file(packed_path, out) {
-    fail cli.invalid("storypack", "--save is the packed script")
+  if options.save is some(slot) {
+    if io.is_same_file(packed_path, slot.path()) {
+      fail cli.invalid("storypack", "--save is the packed script")
+    }
+
+    check_slot(slot)
   }
 
   file = io.read(packed_path)
@@ -95,7 +98,21 @@ fn play(packed_path: Path, steps: [Step], options: PlayOptions) {
   }
 
   last = play_file(file, start, steps)
-  if save_path is some(out) { write_save(out, Save.of(packed.open(file), last)) }
+  if options.save is some(slot) { write_save(slot, Save.of(packed.open(file), last)) }
+}
+
+// These are added to and never replaced, even when they lead to a regular file.
+const standard_streams: List<Text> = ["/dev/stdout", "/dev/stderr", "/dev/fd/1", "/dev/fd/2"]
+
+// Fails if a save would replace anything but an empty file or another save, damaged or not.
+fn check_slot(slot: cli.File) {
+  if standard_streams.has(slot.text()) or io.stat(slot.path())?.kind != :file { return }
+
+  var start = List.filled(saves.magic.size, u8(0))
+  size = io.open(slot.path()).read_at(0, edit start)
+  if size > 0 and start[..size] != saves.magic.bytes {
+    fail cli.invalid("storypack", "--save would replace {slot}, which isn't a save")
+  }
 }
 
 fn read_save(path: Path) -> Save {
@@ -108,8 +125,12 @@ fn read_save(path: Path) -> Save {
 
 // A disk can fail to sync the folder once the new save is in place. The run then has to succeed,
 // since a reader who tried its choices again would take them from another scene.
-fn write_save(path: Path, save: Save) {
+fn write_save(slot: cli.File, save: Save) {
+  claim before io.save(_, _) { check_slot(slot) returned _ }
+
   file = save.encode()
+  path = slot.path()
+  check_slot(slot)  // Printing can wait on a reader for any time, so the file may have changed.
   io.save(path, file) catch failure {
     if not is_in_place(path, file) { fail failure }
     Log.line("storypack: the save is in place, but may not outlast a power cut: {failure}")

@@ -204,10 +204,10 @@ test "a scene's save is the same however it was reached" with scenarios {
 
 test "a run that fails writes no save" with scenarios {
   with_tool(() => {
-    write_file("slot", "earlier")
+    write_file("slot", "BSS1 earlier")
     for arguments in ["old 1", "old --from b", "story"] {
       expect run_command("play {arguments} --save slot").exit_code == 1
-      expect read_file("slot") == "earlier"
+      expect read_file("slot") == "BSS1 earlier"
     }
 
     expect run_command("play old --save none/slot").exit_code == 2

@@ -8,7 +8,7 @@ import ./packed { Packed }
 import ./script { Scene }
 import ./trail
 
-const magic = "BSS1"
+pub const magic = "BSS1"
 const checksum_at = 4
 const count_at = 8
 const header_size = 12
