@@ -1,0 +1,43 @@
+#!/usr/bin/env python3
+"""A long passage that many scenes share has to be stored once, if the limit has room for it."""
+import os
+import subprocess
+from pathlib import Path
+
+from stories import novel, render
+
+# 3,001 bytes of prose, which take about 1,500 when they're packed.
+PASSAGE = "".join(novel(20)[0])[:3000] + "\n"
+
+
+def run(*arguments):
+    command = [os.environ["PROGRAM"], *arguments]
+    return subprocess.run(command, capture_output=True, check=True, timeout=120).stdout
+
+
+def size(story, limit):
+    script = render(*story)
+    Path("story").write_text(script)
+    run("pack", "story", "-o", "packed", "--memory", str(limit))
+    assert run("unpack", "packed").decode() == script
+    return os.path.getsize("packed")
+
+
+def expect_sizes(name, story, limits, most):
+    sizes = {limit: size(story, limit) for limit in limits}
+    assert max(sizes.values()) <= most, (name, most, sizes)
+
+
+# At the least of these limits, the last day just has room for the first.
+days = [f"{PASSAGE}Day {day}.\n" for day in range(1, 301)] + [""]
+line = [[day] for day in range(1, 301)] + [[]]
+expect_sizes("days", (days, line), [10818, 10900, 65536, 131072, 524288], 5000)
+
+# Each of 60 chapters forks in three and merges again, and each fork has the passage.
+chapters = [[at + 1, at + 2, at + 3] if at % 4 == 0 else [at // 4 * 4 + 4] for at in range(240)]
+chapters.append([])
+own = [text if at % 4 else f"Chapter {at // 4 + 1}.\n" for at, text in enumerate(novel(241)[0][:241])]
+forks = [text if at % 4 else PASSAGE + text for at, text in enumerate(own)]
+for spare in [1024, 16384, 65536]:
+    most = size((own, chapters), 1500 + spare) * 1.05 + 2000
+    expect_sizes("chapters", (forks, chapters), [7000 + spare], most)
