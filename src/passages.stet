@@ -1,0 +1,1 @@
+// Sets memory aside for long passages that several scenes share.
