@@ -98,19 +98,13 @@ fn Lifter.lift_next(edit self, edit candidates: Heap<Candidate>) -> Bool {
   false
 }
 
-fn Lifter.spot(self, repeat: Repeat, position: Int) -> Spot {
-  scene = Int(@repeats.scene_at[position])
-  start = position - @repeats.starts[scene]
-  Spot { scene, start, end: start + repeat.size }
-}
-
 // A few evenly spaced occurrences, and how many of the array's items they fill.
 fn Lifter.sample(self, repeat: Repeat) -> ([Spot; sample_size], Int) {
   positions = @repeats.positions(repeat)
   count = min(positions.size, sample_size)
   var samples = [Spot { scene: 0, start: 0, end: 0 }; sample_size]
   for i in 0..count {
-    samples[i] = @spot(repeat, positions[i * positions.size / count])
+    samples[i] = @repeats.spot(repeat, positions[i * positions.size / count])
   }
 
   (samples, count)
@@ -159,7 +153,7 @@ fn Lifter.saving_at(self, spot: Spot, source: Source) -> Int {
 }
 
 fn Lifter.propose(self, repeat: Repeat) -> Proposal? {
-  var spots = @repeats.positions(repeat).sorted().map(position => @spot(repeat, position))
+  var spots = @repeats.positions(repeat).sorted().map(position => @repeats.spot(repeat, position))
   var source = @source_for(spots)
 
   // The estimate found room above its sample, so the spots that are outside that branch do without.

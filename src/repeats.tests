@@ -72,3 +72,17 @@ test "a passage that's cut off in many places has only a few long repeats" {
   found = phrases(openings(List.filled_by(200, at => 32 + at)))
   expect found.size < 50
 }
+
+test "each repeat counts the scenes that have it" (texts: List<List<Bool>>) {
+  repeats = find(texts.map(bits => Scene { name: "", text: bits.map(bit => u8(bit)) }))
+  for repeat in repeats.all {
+    scenes = Set.of(repeats.positions(repeat).map(position => repeats.scene_at[position]))
+    expect repeat.scene_count == scenes.size
+  }
+}
+
+test "no long repeat is left out of those that scenes share" {
+  sizes = List.filled_by(50, at => 20 + at)
+  repeats = find(openings(sizes).map(text => Scene { name: "", text }))
+  expect repeats.long.map(repeat => Int(repeat.size)).sorted() == sizes[12..49]
+}
