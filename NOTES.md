@@ -21,6 +21,8 @@ None.
 11. After going back, a reader's choices lead to the same scenes, and give the same save, as if
     they'd never taken the ones that were undone.
 12. `--save` never replaces a file that has something other than a save in it.
+13. A story whose scenes repeat one long passage stores it once, if the limit has room to hold it
+    for all of them.
 
 ## Other rules
 - A script with a scene that no route reaches is refused, and the scene is named.
@@ -49,6 +51,10 @@ None.
   also stays in its preface, even when those copies have a nearer common dominator.
 - If there's no room for a phrase above all of its uses, but there is above a sample of eight of
   them, it's lifted for just that branch.
+- A long passage has 32 bytes or more. It's given memory before anything else if writing it out
+  again would waste 64 bytes of the file, beyond 24 for each use, and the file is then smaller.
+- A passage is held by keeping the text of a scene that has it and dominates its other uses. If
+  there's no room for that, the highest of its scenes that do fit are kept for those below them.
 - A scene's text is kept in memory only if another scene copies from it.
 - The least limit that a story can meet is the most, over its scenes, of the scene's size plus 16
   bytes for it and for each of its dominators. A refusal names that scene and that number.

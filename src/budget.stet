@@ -70,12 +70,10 @@ pub fn text_savings(blocks: [Block], tree: Tree, codebook: Codebook) -> List<Int
   savings
 }
 
-// Keeps the texts that save the most for their size, as far as the limit allows.
+// Also keeps the texts that save the most for their size, as far as the limit allows.
 pub fn keep_best_texts(edit blocks: [Block], tree: Tree, savings: [Int], limit: Int) {
-  require not blocks.any(block => block.is_kept)
-
   var budget = Budget.new(blocks, tree, limit)
-  var useful = tree.order.filter(scene => savings[scene] > 0)
+  var useful = tree.order.filter(scene => savings[scene] > 0 and not blocks[scene].is_kept)
   useful.sort_by(scene => -F64(savings[scene]) / F64(blocks[scene].text().bytes.size))
   for scene in useful {
     // A scene needs its own text whether or not it's kept.

@@ -6,6 +6,7 @@ import ./expected { is_packed }
 import ./layout
 import ./lifter
 import ./matcher
+import ./passages
 import ./plan { Block }
 import ./prefaces
 import ./pruner
@@ -16,6 +17,9 @@ import ./writer { Census }
 
 const lifting_rounds = 2
 const polishing_rounds = 3
+
+// Texts get at least one part in this many of the spare memory.
+const least_share = 16
 
 pub data Packing {
   file: List<u8>,
@@ -71,10 +75,9 @@ pub fn pack(scenes: [Scene], memory_limit: Int = layout.max_memory) -> Packing {
 
   found = repeats.find(scenes)
   job = Job { scenes, tree, repeats: found, memory_limit }
-  starts = job.starting_points(least_memory)
-  unlifted = job.finished(smallest(starts).blocks)
-  results = parallel.map(starts, start => job.lift(start))
-  lifted = job.finished(smallest(results).blocks)
+  attempts = job.attempts()
+  unlifted = job.finished(best_unlifted(attempts).start.blocks)
+  lifted = job.finished(best_of(attempts).result.blocks)
   best = if lifted.file.size < unlifted.file.size { lifted } else { unlifted }
   phrase_count = best.phrase_count()
   Version { blocks, file } = best
@@ -94,8 +97,15 @@ data Version { blocks: List<Block>, file: List<u8> }
 
 fn Version.phrase_count(self) -> Int { @blocks.sum(block => block.preface().size) }
 
-fn smallest(versions: [Version]) -> read Version {
-  versions.min_by(version => version.file.size) else panic("there's always a version")
+// A version whose texts have one part in `share` of the spare memory, before and after lifting.
+data Attempt { share: Int, start: Version, result: Version }
+
+fn best_of(attempts: [Attempt]) -> read Attempt {
+  attempts.min_by(attempt => attempt.result.file.size) else panic("there's always an attempt")
+}
+
+fn best_unlifted(attempts: [Attempt]) -> read Attempt {
+  attempts.min_by(attempt => attempt.start.file.size) else panic("there's always an attempt")
 }
 
 fn Job.written(self, take blocks: List<Block>) -> Version {
@@ -121,23 +131,39 @@ fn Job.copy_from_every_dominator(self) -> List<Block> {
   blocks
 }
 
-// Kept texts and prefaces compete for memory, and the best split depends on the story. So these
-// versions, which have no prefaces yet, give the texts smaller and smaller shares of it.
-fn Job.starting_points(self, least_memory: Int) -> List<Version> {
+// The first of these hold only what saves the most for its size. If the best of them writes out a
+// long passage again although there's room for it, the later ones hold that before anything else.
+fn Job.attempts(self) -> List<Attempt> {
   unlimited = @copy_from_every_dominator()
-  wanted = plan.peak_memory(unlimited, @tree)
-  spare = @memory_limit - least_memory
-  var limits = [1, 2, 4, 16].map(divisor => min(least_memory + spare / divisor, wanted))
-  limits.dedup()
-  parallel.map(limits, limit => @polished(@fit_texts(unlimited, limit)))
+  first = @attempts_from(plan.plain_blocks(@scenes), unlimited, [1, 2, 4, least_share])
+  best = best_of(first)
+  codebook = @census(best.result.blocks).trial_codes()
+  held = passages.reserve(@scenes, @tree, @repeats, best.result.blocks, codebook, @memory_limit)
+    else return first
+  first + @attempts_from(held, unlimited, [best.share, least_share])
 }
 
-// If the unlimited blocks need too much memory, this starts again with just their best texts.
-fn Job.fit_texts(self, unlimited: [Block], limit: Int) -> List<Block> {
+// Kept texts and prefaces compete for memory, and the best split depends on the story. So each of
+// these gives the texts another share of what the base leaves.
+fn Job.attempts_from(self, base: [Block], unlimited: [Block], shares: [Int]) -> List<Attempt> {
+  var fullest = copy base
+  for scene, edit block in fullest { block.is_kept = block.is_kept or unlimited[scene].is_kept }
+  wanted = plan.peak_memory(fullest, @tree)
+  least = plan.peak_memory(base, @tree)
+  var limits = shares.map(share => (share, min(least + (@memory_limit - least) / share, wanted)))
+  limits.dedup_by(((_, limit)) => limit)
+  parallel.map(limits, ((share, limit)) => {
+    start = @polished(@fit_texts(base, unlimited, limit))
+    Attempt { share, start, result: @lift(start) }
+  })
+}
+
+// Unless the unlimited blocks will do, this adds just their best texts to the base.
+fn Job.fit_texts(self, base: [Block], unlimited: [Block], limit: Int) -> List<Block> {
   if plan.peak_memory(unlimited, @tree) <= limit { return copy unlimited }
 
   savings = budget.text_savings(unlimited, @tree, @census(unlimited).exact_codes())
-  var blocks = plan.plain_blocks(@scenes)
+  var blocks = copy base
   budget.keep_best_texts(edit blocks, @tree, savings, limit)
   @match_afresh(edit blocks)
   blocks

@@ -1,1 +1,129 @@
 // Sets memory aside for long passages that several scenes share.
+//
+// Texts are kept, and phrases lifted, by what they save for each byte of memory. So a passage can
+// lose its room to later copies of itself, or to small things that save far less in all. This looks
+// for that in a finished search, so that another can start with the passage already held.
+import ./budget { Budget }
+import ./dominators { Tree }
+import ./draft { Draft, Spot }
+import ./plan { Block }
+import ./repeats { Repeat, Repeats }
+import ./script { Scene }
+import ./writer { Codebook }
+
+// Another search takes time, so there have to be this many bits to save on one passage.
+const least_waste = 512
+
+// The price of a few copies, in bits. A use of a passage that costs no more than this wastes
+// nothing.
+const allowance = 192
+
+// How many bytes and occurrences may be looked at for each byte of the story.
+const effort = 8
+
+// It has a spot in each of its scenes, and its home is the nearest scene that dominates them all.
+data Passage { size: Int, spots: List<Spot>, home: Int }
+
+fn Passage.at(take spots: List<Spot>, tree: Tree) -> Passage {
+  var home = spots[0].scene
+  for spot in spots { home = tree.common_dominator(home, spot.scene) }
+  Passage { size: spots[0].end - spots[0].start, spots, home }
+}
+
+// How many bytes of text are spared by storing it only once.
+fn Passage.worth(self) -> Int { (@spots.size - 1) * @size }
+
+fn worth(repeat: Repeat) -> Int { (Int(repeat.scene_count) - 1) * Int(repeat.size) }
+
+// Returns blocks that copy nothing yet, and hold just the story's main passages. That's none unless
+// the blocks that were `found` write out a passage again although there's room to hold it.
+pub fn reserve(
+  scenes: [Scene],
+  tree: Tree,
+  repeats: Repeats,
+  found: [Block],
+  codebook: Codebook,
+  memory_limit: Int,
+) -> List<Block>? {
+  blocks = plan.plain_blocks(scenes)
+  var holder = Holder { tree, blocks, budget: Budget.new(blocks, tree, memory_limit) }
+  draft = Draft.of(found, tree, codebook)
+  ranked = holder.passages(repeats)
+    .map(passage => (passage.waste(draft), passage))
+    .sorted_by(((waste, _)) => -waste)
+  (most_waste, worst) = try ranked.first()
+  if most_waste < least_waste { return none }
+
+  // That includes those with no waste, since the next search could lose one that this one held.
+  for (_, passage) in ranked {
+    if passage.worth() >= worst.worth() / 16 { holder.hold(passage) }
+  }
+
+  take holder.blocks
+}
+
+// How many bits the draft spends on the passage below its home.
+fn Passage.waste(self, draft: Draft) -> Int {
+  @spots.filter(spot => spot.scene != @home).sum(spot => max(draft.bits(spot) - allowance, 0))
+}
+
+type Holder { tree: read Tree, blocks: List<Block>, budget: Budget }
+
+// The passages that would each fit by themselves. A repeat is passed over if most of it is in one
+// that's worth more.
+fn Holder.passages(self, repeats: Repeats) -> List<Passage> {
+  var passages = List<Passage>(), effort_left = effort * repeats.scene_at.size
+  var is_taken = List.filled(repeats.scene_at.size, false)
+  for repeat in repeats.long.sorted_by(repeat => -worth(repeat)) {
+    if effort_left <= 0 { break }
+    effort_left -= repeat.size
+    positions = repeats.positions(repeat)
+    if 2 * is_taken[positions[0]..][..repeat.size].count(taken => taken) > repeat.size { continue }
+
+    effort_left -= repeat.count
+    var spots = positions.sorted().map(position => repeats.spot(repeat, position))
+    spots.dedup_by(spot => spot.scene)
+    for passage in @branches_that_fit(Passage.at(spots, @tree)) {
+      effort_left -= passage.worth()
+      for spot in passage.spots {
+        is_taken[repeats.starts[spot.scene]..][spot.start..spot.end].fill(true)
+      }
+
+      passages.push(passage)
+    }
+  }
+
+  passages
+}
+
+// Splits the passage among the highest of its scenes whose texts can be kept for the ones below.
+fn Holder.branches_that_fit(self, passage: Passage) -> List<Passage> {
+  spots = passage.spots.sorted_by(spot => @tree.positions[spot.scene])
+  var branches = List<Passage>(), at = 0
+  while at < spots.size {
+    top = spots[at].scene
+    count = spots[at..].partition_point(spot => @tree.dominates(top, spot.scene))
+    if count > 1 and @has_room_to_keep(top) {
+      branches.push(Passage.at(copy spots[at..at + count], @tree))
+      at += count
+    } else {
+      at += 1
+    }
+  }
+
+  branches
+}
+
+fn Holder.has_room_to_keep(self, scene: Int) -> Bool {
+  block = @blocks[scene]
+  block.is_kept
+    or @budget.has_room(@tree.positions[scene] + 1, @tree.ends[scene], block.text().bytes.size)
+}
+
+// Keeps the text of the passage's home, if that still fits.
+fn Holder.hold(edit self, passage: Passage) {
+  home = passage.home
+  (start, end) = (@tree.positions[home], @tree.ends[home])
+  edit block = @blocks[home]
+  block.is_kept = block.is_kept or @budget.spend(start + 1, end, block.text().bytes.size)
+}
