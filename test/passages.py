@@ -41,3 +41,18 @@ forks = [text if at % 4 else PASSAGE + text for at, text in enumerate(own)]
 for spare in [1024, 16384, 65536]:
     most = size((own, chapters), 1500 + spare) * 1.05 + 2000
     expect_sizes("chapters", (forks, chapters), [7000 + spare], most)
+
+# The least of these limits is what's reported with none, and has no byte to spare.
+endings = [""] + [PASSAGE] * 100
+fan = [range(1, 101)] + [[]] * 100
+expect_sizes("endings", (endings, fan), [6038, 6039, 6200], size((endings, fan), 1 << 30) * 1.02)
+
+# Each ending's own line begins as the others do, which doesn't fit along with the passage.
+endings = [""] + [f"{PASSAGE}Ending {number:03}.\n" for number in range(100)]
+expect_sizes("own lines", (endings, fan), [6050, 6058, 6200], size((endings, fan), 1 << 30) * 1.1)
+
+# The passage is in one branch of each chapter, and the deepest of those sets the least limit.
+branches = [PASSAGE + text if at % 4 == 1 else text for at, text in enumerate(own)]
+fits = max(16 * (at // 4 + 2) + len(branches[at]) for at in range(1, 240, 4)) + len(PASSAGE) + 4
+most = size((own, chapters), 1500) + 2000
+expect_sizes("branches", (branches, chapters), [fits, fits + 5, fits + 300], most)
