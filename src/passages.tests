@@ -108,3 +108,21 @@ test "a first use that's too long to keep doesn't stop the next from being kept"
   packing = packer.pack(story.scenes, limit_with(story.scenes, 0, _ => false))
   expect packing.blocks[1].is_kept
 }
+
+test "a passage is stored once if there's room for it above all its uses" (
+  seed: Int,
+  spare: Spare,
+  is_led: Bool,
+) {
+  set_time_limit(120s)
+  story = draw(seed, is_led)
+  scenes = story.scenes
+  levels = dominators.find(scenes).levels
+  above = List
+    .filled_by(scenes.size, number => number)
+    .filter(number => { story.uses.all(use => not can_skip(scenes, number, use)) })
+
+  home = above.max_by(number => levels[number]) else panic("the start is above every scene")
+  limit = limit_with(scenes, story.passage.size + 4, scene => not can_skip(scenes, home, scene))
+  story.expect_one_copy(limit + spare.bytes())
+}
