@@ -1,7 +1,9 @@
 # Notes
 
 ## Open questions about the spec
-None.
+1. Should rule 13 hold even where that makes the file larger? Under a tight limit, the room for a
+   passage that two scenes share may save far more if it goes to common words. For now the smaller
+   file wins, and then the passage is written out in both.
 
 ## Rules that must always hold
 1. Every scene unpacks to its exact text by any route, including routes with loops.
@@ -37,8 +39,6 @@ None.
   and with new Huffman codes. Its copies are replaced in two ways, by plain bytes and by the
   phrase's own tokens, and the file has to be a whole byte longer both times. A file with other
   phrases, or fewer, may still be smaller.
-- A phrase that doesn't fit isn't cut short, or lifted for each branch by itself. So a byte less of
-  limit, or one use on a branch with no room, can make the file much larger.
 - With no limit, the packer only goes by size, and keeps every text that helps. A limit may find a
   file that's smaller and needs less memory.
 - Packed scripts are taken not to come from strangers, so `play`, `unpack` and `inspect` have no
@@ -46,15 +46,20 @@ None.
 - A phrase has at least 4 bytes, and may start or end inside a word or a character.
 - A phrase of 32 bytes or more isn't tried if a longer one that starts with it is, and the two are
   within an eighth of each other in both their size and how often they occur.
-- Two scenes are rivals if neither dominates the other. A phrase is lifted for rivals, and stays if
-  it still pays and is copied at least twice, even when its remaining copies aren't in rivals. It
-  also stays in its preface, even when those copies have a nearer common dominator.
+- Two scenes are rivals if neither dominates the other. A short phrase is only lifted for rivals. It
+  stays if it still pays and is copied at least twice, even when its remaining copies aren't in
+  rivals. It also stays in its preface, even when those copies have a nearer common dominator.
 - If there's no room for a phrase above all of its uses, but there is above a sample of eight of
   them, it's lifted for just that branch.
 - A long passage has 32 bytes or more. It's given memory before anything else if writing it out
   again would waste 64 bytes of the file, beyond 24 for each use, and the file is then smaller.
-- A passage is held by keeping the text of a scene that has it and dominates its other uses. If
-  there's no room for that, the highest of its scenes that do fit are kept for those below them.
+- A passage is held by keeping the text of a scene that has it and dominates its other uses. Failing
+  that it's lifted above them all, even if they aren't rivals. Failing that too, the highest of its
+  scenes that do fit are kept for those below them.
+- A passage is all that its scenes have in common there. If that doesn't fit, it's tried without any
+  part of a line at either end, since the scenes' own lines may begin or end alike.
+- Otherwise a phrase that doesn't fit isn't cut short, or lifted for each branch by itself. So a
+  byte less of limit, or one use on a branch with no room, can make the file much larger.
 - A scene's text is kept in memory only if another scene copies from it.
 - The least limit that a story can meet is the most, over its scenes, of the scene's size plus 16
   bytes for it and for each of its dominators. A refusal names that scene and that number.

@@ -536,3 +536,79 @@ test "a route with back prints what a plain reader sees, and saves as if nothing
     expect read_file_bytes("undone") == read_file_bytes("direct")
   })
 }
+
+const storm = """
+  The storm blows itself out before dawn. You walk down to the quay, where the ferry lies
+  on her side in the mud, and gulls quarrel over what fell from her hold. Nobody speaks.
+  The keeper counts heads twice, writes a number in his book, and shuts it.
+
+  """
+
+const noon = """
+  By noon the tide has turned. The landlady brings bread and soup down from the tavern,
+  and the children carry the wet blankets up to the tavern to dry. You give the keeper
+  his brass key. He turns it over in his hand, looks up at the lighthouse, and says that
+  the lighthouse will want oil before the evening. You walk up the cliff together.
+
+  """
+
+// Runs a test's commands on a machine that has six `endings` that are the same, and twelve `days`.
+fn with_passages(commands: fn()) {
+  with_tool(() => {
+    var endings = "== start -> e1 e2 e3 e4 e5 e6\n", days = ""
+    for ending in 1..=6 { endings.add("== e{ending}\n{storm}{noon}") }
+    for day in 1..=12 {
+      next = if day < 12 { " -> day{day + 1}" } else { "" }
+      days.add("== day{day}{next}\n{storm}Day {day}.\n")
+    }
+
+    write_file("endings", endings)
+    write_file("days", days)
+    commands()
+  })
+}
+
+test "a passage is lifted with no byte to spare, and isn't cut short to fit" with scenarios {
+  with_passages(() => {
+    packing = run_command("pack endings -o out --memory 1212")
+    expect packing.exit_code == 0 and packing.stderr.contains("memory  1,212 bytes")
+    passage = "{storm}{noon}".replace("\n", "\\n")
+    var listing = "scene  dominator  memory  preface\nstart  -             608  \"{passage}\"\n"
+    for ending in 1..=6 { listing.add("e{ending}     start       1,212\n") }
+    expect run_command("inspect out") == CommandResult { stdout: listing }
+
+    expect run_command("pack endings -o out --memory 1211").exit_code == 0
+    expect not run_command("inspect out").stdout.contains("The storm blows itself out before dawn")
+  })
+}
+
+test "the first day's text is kept for all the others" with scenarios {
+  with_passages(() => {
+    packing = run_command("pack days -o out --memory 750")
+    expect packing.exit_code == 0 and packing.stderr.contains("memory  705 bytes")
+    expect run_command("inspect out").stdout.lines() == [
+      "scene  dominator  memory  preface",
+      "day1   -             272",
+      "day2   day1          544",
+      "day3   day2          560",
+      "day4   day3          576",
+      "day5   day4          592",
+      "day6   day5          608",
+      "day7   day6          624",
+      "day8   day7          640",
+      "day9   day8          656",
+      "day10  day9          673",
+      "day11  day10         689",
+      "day12  day11         705",
+    ]
+
+    expect run_command("play out 1 --save endings").exit_code == 2
+    expect run_command("pack endings -o again").stderr.contains("3,528 bytes of text")
+    write_file("torn", "BSS1 torn")
+    write_file("empty", "")
+    expect run_command("play out 1 1 --save torn")
+      == CommandResult { stdout: "{storm}Day 1.\n{storm}Day 2.\n{storm}Day 3.\n" }
+    expect run_command("play out 1 --resume torn --save empty")
+      == CommandResult { stdout: "{storm}Day 3.\n{storm}Day 4.\n" }
+  })
+}

@@ -105,7 +105,8 @@ fn best_of(attempts: [Attempt]) -> read Attempt {
 }
 
 fn best_unlifted(attempts: [Attempt]) -> read Attempt {
-  attempts.min_by(attempt => attempt.start.file.size) else panic("there's always an attempt")
+  attempts.min_by(attempt => (attempt.start.phrase_count(), attempt.start.file.size))
+    else panic("there's always an attempt")
 }
 
 fn Job.written(self, take blocks: List<Block>) -> Version {
@@ -160,7 +161,8 @@ fn Job.attempts_from(self, base: [Block], unlimited: [Block], shares: [Int]) -> 
 
 // Unless the unlimited blocks will do, this adds just their best texts to the base.
 fn Job.fit_texts(self, base: [Block], unlimited: [Block], limit: Int) -> List<Block> {
-  if plan.peak_memory(unlimited, @tree) <= limit { return copy unlimited }
+  has_prefaces = base.any(block => not block.preface().is_empty())
+  if not has_prefaces and plan.peak_memory(unlimited, @tree) <= limit { return copy unlimited }
 
   savings = budget.text_savings(unlimited, @tree, @census(unlimited).exact_codes())
   var blocks = copy base

@@ -6,8 +6,9 @@
 import ./budget { Budget }
 import ./dominators { Tree }
 import ./draft { Draft, Spot }
-import ./plan { Block }
-import ./repeats { Repeat, Repeats }
+import ./layout { entry_overhead, text_entry }
+import ./plan { Block, Entry, Source }
+import ./repeats { Repeat, Repeats, long_phrase }
 import ./script { Scene }
 import ./writer { Codebook }
 
@@ -49,7 +50,7 @@ pub fn reserve(
   var holder = Holder { tree, blocks, budget: Budget.new(blocks, tree, memory_limit) }
   draft = Draft.of(found, tree, codebook)
   ranked = holder.passages(repeats)
-    .map(passage => (passage.waste(draft), passage))
+    .map(passage => (passage.waste(found, draft, tree, codebook), passage))
     .sorted_by(((waste, _)) => -waste)
   (most_waste, worst) = try ranked.first()
   if most_waste < least_waste { return none }
@@ -62,9 +63,24 @@ pub fn reserve(
   take holder.blocks
 }
 
-// How many bits the draft spends on the passage below its home.
-fn Passage.waste(self, draft: Draft) -> Int {
-  @spots.filter(spot => spot.scene != @home).sum(spot => max(draft.bits(spot) - allowance, 0))
+// How many bits these blocks spend on the passage below its home, in texts and in prefaces.
+fn Passage.waste(self, blocks: [Block], draft: Draft, tree: Tree, codebook: Codebook) -> Int {
+  var prices = List<Int>(), phrases = Set<Source>()
+  for spot in @spots {
+    if spot.scene == @home { continue }
+    prices.push(draft.bits(spot))
+    for reference in draft.references(spot) {
+      source = reference.source
+      is_below = source.entry != text_entry and not tree.dominates(source.scene, @home)
+      if is_below and 2 * reference.length > @size { phrases.add(source) }
+    }
+  }
+
+  for phrase in phrases {
+    prices.push(codebook.phrase_bits(blocks[phrase.scene].entries[phrase.entry], phrase.level))
+  }
+
+  prices.sum(bits => max(bits - allowance, 0))
 }
 
 type Holder { tree: read Tree, blocks: List<Block>, budget: Budget }
@@ -83,7 +99,7 @@ fn Holder.passages(self, repeats: Repeats) -> List<Passage> {
     effort_left -= repeat.count
     var spots = positions.sorted().map(position => repeats.spot(repeat, position))
     spots.dedup_by(spot => spot.scene)
-    for passage in @branches_that_fit(Passage.at(spots, @tree)) {
+    for passage in @what_fits(Passage.at(spots, @tree)) {
       effort_left -= passage.worth()
       for spot in passage.spots {
         is_taken[repeats.starts[spot.scene]..][spot.start..spot.end].fill(true)
@@ -94,6 +110,27 @@ fn Holder.passages(self, repeats: Repeats) -> List<Passage> {
   }
 
   passages
+}
+
+fn Holder.what_fits(self, passage: Passage) -> List<Passage> {
+  if @can_keep(passage) or @can_lift(passage) { return [passage] }
+  lines = @whole_lines(passage)
+  if lines.size >= long_phrase and @can_lift(lines) { return [lines] }
+  @branches_that_fit(passage)
+}
+
+// The scenes' own lines may begin or end alike, which makes a repeat longer than what they share.
+fn Holder.whole_lines(self, passage: Passage) -> Passage {
+  bytes = @bytes(passage)
+  begins_line = passage.spots.all(spot => {
+    spot.start == 0 or @blocks[spot.scene].text().bytes[spot.start - 1] == '\n'
+  })
+
+  start = if begins_line { 0 } else { (bytes.find('\n') else -1) + 1 }
+  end = (bytes.find_last('\n') else -1) + 1
+  spots =
+    passage.spots.map(spot => Spot { ..spot, start: spot.start + start, end: spot.start + end })
+  Passage.at(spots, @tree)
 }
 
 // Splits the passage among the highest of its scenes whose texts can be kept for the ones below.
@@ -114,16 +151,34 @@ fn Holder.branches_that_fit(self, passage: Passage) -> List<Passage> {
   branches
 }
 
+fn Holder.bytes(self, passage: Passage) -> [u8] {
+  spot = passage.spots[0]
+  @blocks[spot.scene].text().bytes[spot.start..spot.end]
+}
+
 fn Holder.has_room_to_keep(self, scene: Int) -> Bool {
   block = @blocks[scene]
   block.is_kept
     or @budget.has_room(@tree.positions[scene] + 1, @tree.ends[scene], block.text().bytes.size)
 }
 
-// Keeps the text of the passage's home, if that still fits.
+fn Holder.can_keep(self, passage: Passage) -> Bool {
+  passage.spots.any(spot => spot.scene == passage.home) and @has_room_to_keep(passage.home)
+}
+
+fn Holder.can_lift(self, passage: Passage) -> Bool {
+  home = passage.home
+  @budget.has_room(@tree.positions[home], @tree.ends[home], entry_overhead + passage.size)
+}
+
+// Keeps the text of the passage's home, or else lifts the passage there, if either still fits.
 fn Holder.hold(edit self, passage: Passage) {
   home = passage.home
   (start, end) = (@tree.positions[home], @tree.ends[home])
-  edit block = @blocks[home]
-  block.is_kept = block.is_kept or @budget.spend(start + 1, end, block.text().bytes.size)
+  if @can_keep(passage) {
+    edit block = @blocks[home]
+    block.is_kept = block.is_kept or @budget.spend(start + 1, end, block.text().bytes.size)
+  } else if @budget.spend(start, end, entry_overhead + passage.size) {
+    @blocks[home].entries.push(Entry { bytes: copy @bytes(passage) })
+  }
 }

@@ -49,10 +49,13 @@ expect_sizes("endings", (endings, fan), [6038, 6039, 6200], size((endings, fan),
 
 # Each ending's own line begins as the others do, which doesn't fit along with the passage.
 endings = [""] + [f"{PASSAGE}Ending {number:03}.\n" for number in range(100)]
-expect_sizes("own lines", (endings, fan), [6050, 6058, 6200], size((endings, fan), 1 << 30) * 1.1)
+most = size((endings, fan), 1 << 30) * 1.1
+expect_sizes("own lines", (endings, fan), [6058, 6200], most)
+expect_sizes("just the passage", (endings, fan), [6050], most + 100 * len("Ending "))
 
 # The passage is in one branch of each chapter, and the deepest of those sets the least limit.
 branches = [PASSAGE + text if at % 4 == 1 else text for at, text in enumerate(own)]
 fits = max(16 * (at // 4 + 2) + len(branches[at]) for at in range(1, 240, 4)) + len(PASSAGE) + 4
-most = size((own, chapters), 1500) + 2000
+least = max(16 * (at // 4 + 1 + (at % 4 > 0)) + len(text) for at, text in enumerate(own))
+most = size((own, chapters), least) + 2000
 expect_sizes("branches", (branches, chapters), [fits, fits + 5, fits + 300], most)
