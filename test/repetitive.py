@@ -44,7 +44,9 @@ too_slow = []
 
 
 def check(name, story, spare):
-    ratio = seconds_per_mb(story, spare) / usual_time(spare)
+    """Leaves the story's file in `packed`."""
+    usual = usual_time(spare)
+    ratio = seconds_per_mb(story, spare) / usual
     print(f"{name}, with {spare} spare: {ratio:.1f} times a novel's time")
     if ratio > SLOWEST:
         too_slow.append(name)
@@ -80,6 +82,21 @@ def refrains(passage, count):
     return excerpts(line * (2 * len(passage) // len(line)), count)
 
 
+def maps(count, marks):
+    """Copies of a map of 1,000 squares, each with a few marks on it."""
+    plan, texts = rng.choices(".#", [4, 1], k=1000), []
+    for _ in range(count):
+        squares = plan[:]
+        for _ in range(marks):
+            squares[rng.randrange(1000)] = rng.choice("@go")
+        texts.append("".join("".join(squares[at : at + 50]) + "\n" for at in range(0, 1000, 50)))
+    return texts
+
+
+def ring(texts):
+    return texts, [[(at + 1) % len(texts)] for at in range(len(texts))]
+
+
 def tree(texts):
     """Each scene forks in two."""
     forks = [range(2 * at + 1, min(2 * at + 3, len(texts))) for at in range(len(texts))]
@@ -110,5 +127,9 @@ for _ in range(int(sys.argv[1]) if len(sys.argv) > 1 else 2):
 
 passage = noise(1000)
 check("2,000 edits with no room to lift", crowded_out(edits(passage, 2000), passage), 0)
+
+rng.seed(1)
+check("2,000 maps in a ring", ring(maps(2000, 3)), 4096)
+assert os.path.getsize("packed") <= 68_917 * 1.05
 
 assert not too_slow, too_slow
