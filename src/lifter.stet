@@ -164,6 +164,8 @@ fn Lifter.propose(self, repeat: Repeat) -> Proposal? {
     source = @source_for(spots)
   }
 
+  if not @may_gain_as_rivals(spots, source) { return none }
+
   // Leaving out the spots that wouldn't gain can bring the common dominator nearer, which changes
   // what the others pay.
   loop {
@@ -174,6 +176,13 @@ fn Lifter.propose(self, repeat: Repeat) -> Proposal? {
     if nearest == source { return @priced(source, spots, saved) }
     source = nearest
   }
+}
+
+// Spots on the way down to the deepest one are never rivals of each other, so another has to gain.
+// In a story that's mostly one line, that rules a phrase out while pricing hardly any of its spots.
+fn Lifter.may_gain_as_rivals(self, spots: [Spot], source: Source) -> Bool {
+  deepest = spots.max_by(spot => @tree.levels[spot.scene]) else return false
+  spots.any(spot => not @tree.dominates(spot.scene, deepest.scene) and @saving_at(spot, source) > 0)
 }
 
 // The spots that would gain by using the source, and their total gain. No two of them touch the

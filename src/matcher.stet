@@ -126,10 +126,13 @@ fn Corpus.cheapest_copies(
     as_byte = so_far + codebook.literal_bits(@bytes[here..here + 1])
     if as_byte < paths[at + 1].bits { paths[at + 1] = Path { bits: as_byte } }
 
-    longest = @each_copy(here, piece, chains, (from, length) => {
-      bits = so_far + codebook.reference_bits(@reference(at, from, length), piece.source.level)
-      edit path = paths[at + length]
-      if bits < path.bits { path = Path { bits, length: u32(length), from } }
+    longest = @each_copy(here, piece, chains, (from, least, most) => {
+      source = @pieces[@owners[from]].source
+      codebook.each_length_bits(source, least, most, piece.source.level, (length, price) => {
+        edit path = paths[at + length]
+        bits = so_far + price
+        if bits < path.bits { path = Path { bits, length: u32(length), from } }
+      })
     })
 
     at += if longest >= long_copy { longest } else { 1 }
@@ -146,14 +149,14 @@ fn Corpus.cheapest_copies(
   references
 }
 
-// Passes on the position and length of each copy that's worth pricing here, and returns the
-// longest.
+// Passes on the position of each copy that's worth pricing here, and its least and most length.
+// Returns the longest.
 inline fn Corpus.each_copy(
   self,
   here: Int,
   piece: Piece,
   chains: [List<u32>],
-  visit: fn(u32, Int),
+  visit: fn(u32, Int, Int),
 ) -> Int {
   // Nearer copies tend to be cheaper, so a farther one is only tried at the lengths that it adds.
   var longest = shortest_copy - 1
@@ -164,11 +167,13 @@ inline fn Corpus.each_copy(
       if from == no_position or longest >= long_copy { break }
       if search == :phrases {
         size = @pieces[@owners[from]].source.size
-        if @bytes[here..piece.end()].starts_with(@bytes[from..from + size]) { visit(from, size) }
+        if @bytes[here..piece.end()].starts_with(@bytes[from..from + size]) {
+          visit(from, size, size)
+        }
       } else if @bytes[from + longest] == @bytes[here + longest] {
         size = @match_size(from, here, piece)
-        for length in (if size >= long_copy { size } else { longest + 1 })..=size {
-          visit(from, length)
+        if size > longest {
+          visit(from, if size >= long_copy { size } else { longest + 1 }, size)
         }
 
         longest = max(longest, size)

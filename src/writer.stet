@@ -156,6 +156,30 @@ pub fn Codebook.reference_bits(self, reference: Reference, level: Int) -> Int {
   meter.total
 }
 
+// Passes on each length from `shortest` to `longest`, and what `reference_bits` gives for a copy of
+// that much of the source. Naming the source costs the same for them all, so it's priced just once.
+pub inline fn Codebook.each_length_bits(
+  self,
+  source: Source,
+  shortest: Int,
+  longest: Int,
+  level: Int,
+  visit: fn(Int, Int),
+) {
+  if shortest > longest { return }
+  var naming = Meter { codebook: self }
+  put_source(edit naming, source, false, level)
+  for length in shortest..=min(longest, source.size - 1) {
+    var meter = Meter { codebook: self, total: naming.total }
+    put_part_token(edit meter, length)
+    visit(length, meter.total + layout.offset_bits(source.size, length))
+  }
+
+  if longest == source.size {
+    visit(longest, @reference_bits(Reference { at: 0, length: longest, source }, level))
+  }
+}
+
 // What a reference in this text costs, or none if its plain bytes would cost less.
 pub fn Codebook.bits_if_it_pays(self, reference: Reference, text: [u8], level: Int) -> Int? {
   bits = @reference_bits(reference, level)
