@@ -110,6 +110,18 @@ test "whatever fails, the output is the old one or the new one" with scenarios {
   with_tool(() => check_all_or_nothing("pack story -o old", reads: ["unpack old"]))
 }
 
+test "pack succeeds with a warning if only the last sync fails" with scenarios {
+  with_tool(() => {
+    report = run_command("pack story -o out").stderr
+    scenarios.set_disk_fault(:error_after(1))
+    done = run_command("pack story -o old")
+    scenarios.set_disk_fault(:ok)
+    expect read_file_bytes("old") == read_file_bytes("out")
+    expect done.exit_code == 0 and done.stderr.contains("may not outlast a power cut")
+    expect done.stderr.ends_with(report)
+  })
+}
+
 test "two commands at once act as if one ran after the other" with scenarios {
   with_tool(() => check_concurrent("pack story -o old", each("pack short -o old", "unpack old")))
 }
