@@ -122,6 +122,33 @@ test "pack succeeds with a warning if only the last sync fails" with scenarios {
   })
 }
 
+// The output may be missing, be another story's, or have the very same bytes already.
+test "whichever call to the disk fails, pack's exit code says whether it replaced the output"
+    with scenarios {
+  set_time_limit(120s)
+  with_tool(() => {
+    (source, out) = each(("story", "fresh"), ("story", "old"), ("short", "old"))
+    expect run_command("pack {source} -o right").exit_code == 0
+    before = (inode_of(out), read_file_bytes(out))
+    failing = each(0..60)
+    main_host().edit_disk(disk => { disk.failing_calls = [failing] })
+    exit_code = run_command("pack {source} -o {out}").exit_code
+    expect failing < 59 or main_host().edit_disk(disk => not disk.failing_calls.is_empty())
+    main_host().edit_disk(disk => { disk.failing_calls = [] })
+    if exit_code == 0 {
+      expect inode_of(out) != before.0 and read_file_bytes(out) == read_file_bytes("right")
+    } else {
+      expect exit_code == 2 and (inode_of(out), read_file_bytes(out)) == before
+    }
+  })
+}
+
+fn inode_of(name: Str) -> Int? {
+  main_host().edit_disk(disk => {
+    with Fs, Disk, FileInfo, FileControl = edit disk { io.stat("./{name}")?.inode }
+  })
+}
+
 test "two commands at once act as if one ran after the other" with scenarios {
   with_tool(() => check_concurrent("pack story -o old", each("pack short -o old", "unpack old")))
 }
