@@ -72,6 +72,8 @@
   first heading, or a heading's own spacing and line ending.
 - `play` only notices damage behind a forged checksum if it can't unpack a scene on its route.
   `unpack` and `inspect` also refuse such a file if its dominators or its memory are wrong.
+- If the disk fails when the new packed script is already in place, `pack` succeeds, and warns that
+  the file may not outlast a power cut. If the disk can't even say which file is there, it fails.
 - `pack` refuses to write over its own script, and `play --save` over its packed script, by any
   path.
 - `--save` looks at its file before anything is printed, and again just before it writes. It doesn't

@@ -23,7 +23,8 @@ tables,** and so does `--memory`. `play` holds those too: the whole file, and ab
 
 The exit code is 1 for a bad script, a limit that can't be met, a damaged file or save, or a scene
 or a choice that isn't there, even one to undo. It's 2 for a bad command line or a failed read or
-write.
+write. If `pack` fails, the earlier packed script is as it was. If only the very last sync fails, the
+new one is in place, so `pack` warns that it may not outlast a power cut, and exits with 0.
 
 ## Taking a choice back
     $ ./storypack play lighthouse.pack 1 2 back 1   # prints five scenes, and ends where 1 1 does
@@ -85,6 +86,10 @@ but can't start at a scene.
 | 65,536 | 51 KB | 428 KB | 610 KB | 7 s |
 | 16,384 | 16 KB | 492 KB | 670 KB | 5 s |
 
+A long passage that many scenes repeat is stored once, if the limit has room for it wherever it
+could be needed, unless other uses of that room make a smaller file. Finding that out can take a
+second search, and so up to twice as long.
+
 The packer itself takes 70 to 260 times the script's size in memory. A script of 14 MB packs in
 about 45 s, and unpacks in 0.3 s.
 
@@ -138,12 +143,14 @@ checksum to match. A forged file can still print wrong text, or ask for gigabyte
 **Where the proofs stop.** They run from the scenes that were read to the file's bytes, and from
 those bytes to what `play` prints. They're about this program's player, and not about FORMAT.md.
 Nothing is proved of how the packer searches, so a bug there would show as a worse file, or as a
-`pack` that stops and writes nothing. In particular, **a phrase that would pay and would fit may not
-be lifted.** REVIEWS.md has a story where that makes the file 40 times as large.
+`pack` that stops and writes nothing. In particular, a short phrase that would pay and would fit may
+not be lifted, and storing a long passage only once is only tested.
 
 **Only tested**
 - A valid story does pack, at any limit down to the least that a refusal names, and always to the
   same file.
+- A long passage that scenes repeat is stored once if the limit has room for it, even with no byte
+  to spare. That's tried by the file's size, on lines, fans, and stories that fork and merge.
 - `--memory` is the limit that's checked, and the report prints the memory that was checked.
 - The command line's words are read as the right steps, and a step that can't be taken gives exit
   code 1 and its message.
@@ -158,7 +165,7 @@ be lifted.** REVIEWS.md has a story where that makes the file 40 times as large.
 - Beginning at a scene unpacks no scene that could be skipped, and takes under two seconds at the
   end of 100,000 scenes.
 - A story whose scenes are much alike takes at most three times as long to pack as a novel of its
-  size. That's tried on stories of 2 to 4 MB.
+  size. That's tried on stories of 0.5 to 4 MB, of letters and of maps.
 - Files follow FORMAT.md: test/reference.py is a second reader that shares no code with the program.
   Both readers also unpack an older file, which is kept in test/frozen/.
 - Each single lift shrinks the file and keeps to the limit. Tests write and unpack the file after
@@ -167,5 +174,5 @@ be lifted.** REVIEWS.md has a story where that makes the file 40 times as large.
 - A script is read as it's written, and `unpack` gives it back.
 - A damaged packed script is refused by its checksum, and one with a forged checksum doesn't crash
   `unpack` or `inspect`. The part of a buffer that isn't needed is never touched.
-- The file that was checked is the one that's saved. A kill, a power cut or a failing disk leaves the
-  old output or the new one.
+- The file that was checked is the one that's saved. A kill or a power cut leaves the old output or
+  the new one. Whichever one call to the disk fails, `pack` exits with 0 just if it replaced the old.

@@ -68,8 +68,26 @@ fn pack(script_path: Path, out: Path, memory_limit: Limit) {
 
   scenes = script.parse(io.read(script_path, max_bytes: layout.max_script_bytes))
   packing = packer.pack(scenes, memory_limit)
-  io.save_or_print(out, add => add(packing.file))
+  write_packed(out, packing.file)
   io.print_error(report.summary(scenes, packing))
+}
+
+// A disk can fail to sync the folder once the new file is in place. The run then has to succeed,
+// since an error means that the earlier file is still there.
+fn write_packed(path: Path, file: [u8]) {
+  earlier = io.stat(path)
+  io.save_or_print(path, add => add(file)) catch failure {
+    if not has_replaced(path, earlier, file) { fail failure }
+    Log.line("storypack: the packed script is in place, but may not outlast a power cut: {failure}")
+  }
+}
+
+// The bytes alone can't tell, since the earlier file may have had the same ones. They're only read,
+// if they can be, to rule out a file that another run put there.
+fn has_replaced(path: Path, earlier: io.Stat?, file: [u8]) -> Bool {
+  now = (io.stat(path) catch _ { none }) else return false
+  if earlier is some(before) and before.is_same_file(now) { return false }
+  now.kind == :file and now.size == file.size and ((io.read(path) == file) catch _ { true })
 }
 
 fn play(packed_path: Path, steps: [Step], options: PlayOptions) {

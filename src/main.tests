@@ -106,19 +106,43 @@ test "a damaged file is refused before anything is printed" with scenarios {
   })
 }
 
-test "whatever fails, the output is the old one or the new one" with scenarios {
-  with_tool(() => check_all_or_nothing("pack story -o old", reads: ["unpack old"]))
+// With disk errors, this check asks that a run fail if its last sync does, though the output has
+// been replaced by then. NOTES.md's rule 6 forbids that, so the next tests try those errors.
+test "a kill or a power cut leaves the old output or the new" with scenarios {
+  with_tool(() => check_all_or_nothing("pack story -o old", reads: ["unpack old"], except: [
+    :error,
+  ]))
 }
 
 test "pack succeeds with a warning if only the last sync fails" with scenarios {
   with_tool(() => {
     report = run_command("pack story -o out").stderr
+    mode = each(0o600, 0o200)  // With the second, the new file can't be read back.
+    set_mode("old", mode)
     scenarios.set_disk_fault(:error_after(1))
     done = run_command("pack story -o old")
     scenarios.set_disk_fault(:ok)
+    set_mode("old", 0o600)
     expect read_file_bytes("old") == read_file_bytes("out")
     expect done.exit_code == 0 and done.stderr.contains("may not outlast a power cut")
     expect done.stderr.ends_with(report)
+  })
+}
+
+test "pack fails on a disk that's full or fails sooner, even if the bytes would be the same"
+    with scenarios {
+  with_tool(() => {
+    before = read_file_bytes("old")
+    scenarios.set_disk_fault(each(:full, :error))
+    done = run_command("pack {each("story", "short")} -o old")
+    scenarios.set_disk_fault(:ok)
+    expect done.exit_code == 2 and read_file_bytes("old") == before
+  })
+}
+
+fn set_mode(name: Str, mode: Int) {
+  main_host().edit_disk(disk => {
+    with Fs, Disk, FileInfo, FileControl = edit disk { file_details.chmod("./{name}", mode) }
   })
 }
 
@@ -302,10 +326,7 @@ test "a save replaces only an empty file or a save, however damaged" (
 test "a file that can't be read isn't replaced by a save" with scenarios {
   with_tool(() => {
     write_file("slot", "BSS1")
-    main_host().edit_disk(disk => {
-      with Fs, Disk, FileInfo, FileControl = edit disk { file_details.chmod("slot", 0o200) }
-    })
-
+    set_mode("slot", 0o200)
     expect run_command("play old --save slot") == refusal(2, `"slot": access is denied`)
     expect read_file("slot") == "BSS1"
   })
