@@ -23,8 +23,8 @@ tables,** and so does `--memory`. `play` holds those too: the whole file, and ab
 
 The exit code is 1 for a bad script, a limit that can't be met, a damaged file or save, or a scene
 or a choice that isn't there, even one to undo. It's 2 for a bad command line or a failed read or
-write. If `pack` fails, the earlier packed script is as it was. If only the very last sync fails, the
-new one is in place, so `pack` warns that it may not outlast a power cut, and exits with 0.
+write. If `pack` fails, the earlier packed script is as it was. If only the very last sync fails,
+the new one is in place, so `pack` warns that it may not outlast a power cut, and exits with 0.
 
 ## Taking a choice back
     $ ./storypack play lighthouse.pack 1 2 back 1   # prints five scenes, and ends where 1 1 does
@@ -175,4 +175,4 @@ not be lifted, and storing a long passage only once is only tested.
 - A damaged packed script is refused by its checksum, and one with a forged checksum doesn't crash
   `unpack` or `inspect`. The part of a buffer that isn't needed is never touched.
 - The file that was checked is the one that's saved. A kill or a power cut leaves the old output or
-  the new one. Whichever one call to the disk fails, `pack` exits with 0 just if it replaced the old.
+  the new one. If any one call to the disk fails, `pack` exits with 0 just if it replaced the old.

@@ -36,7 +36,8 @@ expect_sizes("days", (days, line), [10818, 10900, 65536, 131072, 524288], 5000)
 # Each of 60 chapters forks in three and merges again, and each fork has the passage.
 chapters = [[at + 1, at + 2, at + 3] if at % 4 == 0 else [at // 4 * 4 + 4] for at in range(240)]
 chapters.append([])
-own = [text if at % 4 else f"Chapter {at // 4 + 1}.\n" for at, text in enumerate(novel(241)[0][:241])]
+prose = novel(241)[0][:241]
+own = [text if at % 4 else f"Chapter {at // 4 + 1}.\n" for at, text in enumerate(prose)]
 forks = [text if at % 4 else PASSAGE + text for at, text in enumerate(own)]
 for spare in [1024, 16384, 65536]:
     most = size((own, chapters), 1500 + spare) * 1.05 + 2000

@@ -81,7 +81,7 @@ command = [os.environ["PROGRAM"], "play", "odd", "1", "--save", slot]
 done = subprocess.run(command, stdout=writer, stderr=subprocess.DEVNULL, timeout=120)
 assert done.returncode == 2 and slot.read_bytes() == before
 
-# Devices and pipes aren't replaced, so they needn't hold a save. Nor is a stream that leads to a file.
+# Devices and pipes aren't replaced, and nor is a file that a standard stream leads to.
 save = reference.save(["a"])
 command = [os.environ["PROGRAM"], "play", "odd", "--save"]
 assert play("odd", "--save", "/dev/null") == (0, "", "")
@@ -95,11 +95,11 @@ for stream in ["/dev/stdout", "/dev/stderr", "/dev/fd/1", "/dev/fd/2"]:
 
 # Any other descriptor's file would be emptied.
 with log.open("ab") as out:
-    name = f"/dev/fd/{out.fileno()}"
-    done = subprocess.run(command + [name], pass_fds=[out.fileno()], capture_output=True, timeout=120)
+    command.append(f"/dev/fd/{out.fileno()}")
+    done = subprocess.run(command, pass_fds=[out.fileno()], capture_output=True, timeout=120)
 assert done.returncode == 2 and log.read_bytes() == b"Earlier.\n" + save
 
-# A file that's written while the scenes are being printed is spared too. This scene fills the pipe.
+# A file that's written while the scenes are printed is spared too. This scene fills the pipe.
 text = "a" * 2_000_000 + "\n"
 pack("long", "== a\n" + text)
 command = [os.environ["PROGRAM"], "play", "long", "--save", "late"]
