@@ -107,7 +107,8 @@ test "a damaged file is refused before anything is printed" with scenarios {
 }
 
 // With disk errors, this check asks that a run fail if its last sync does, though the output has
-// been replaced by then. NOTES.md's rule 6 forbids that, so the next tests try those errors.
+// been replaced by then. A run that fails has to leave the earlier file, so the next tests try
+// those errors.
 test "a kill or a power cut leaves the old output or the new" with scenarios {
   with_tool(() => check_all_or_nothing("pack story -o old", reads: ["unpack old"], except: [
     :error,
@@ -416,7 +417,8 @@ test "a save that's damaged or can't be read is refused before anything is print
 }
 
 // With disk errors, this check asks that a run fail if its last sync does, though the save has
-// moved by then. NOTES.md's rule 10 forbids that, so the next two tests try those errors.
+// moved by then. A run that fails has to leave the earlier save, so the next two tests try those
+// errors.
 test "a kill or a power cut leaves the old save or the new" with scenarios {
   with_save(() => {
     check_all_or_nothing("play first 1 --save slot", reads: ["play first --resume slot"], except: [
