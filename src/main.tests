@@ -674,3 +674,68 @@ test "the first day's text is kept for all the others" with scenarios {
       == CommandResult { stdout: "{storm}Day 3.\n{storm}Day 4.\n" }
   })
 }
+
+// This is as `unpack` prints it. Two of its lines are escaped, and two need no escape.
+const sign = "== gate -> hall gate\nA sign hangs on the gate:\n\\== KEEP OUT ==\n"
+  + "== hall -> gate café\n\\\\== is scratched on the wall.\n\\d is not a heading.\n===\n"
+  + "== café\nThe end."
+
+// Runs a test's commands on a machine that has `sign.story`, and `sign.pack` at its least limit.
+fn with_sign(commands: fn()) {
+  with_tool(() => {
+    loose_heading = "\u{feff}\n==  gate  ->  hall   gate\r\n"
+    write_file("sign.story", sign.replace("== gate -> hall gate\n", loose_heading))
+    packing = run_command("pack sign.story -o sign.pack --memory 87")
+    expect packing.exit_code == 0 and packing.stdout == ""
+    expect packing.stderr.contains("memory  87 bytes")
+    commands()
+  })
+}
+
+test "unpack gives a script back with its escapes, and with tidy headings" with scenarios {
+  with_sign(() => {
+    expect run_command("unpack sign.pack") == CommandResult { stdout: sign }
+  })
+}
+
+test "an escaped line is played with one backslash less" with scenarios {
+  with_sign(() => {
+    at_gate = "A sign hangs on the gate:\n== KEEP OUT ==\n"
+    in_hall = "\\== is scratched on the wall.\n\\d is not a heading.\n===\n"
+    expect run_command("play sign.pack 2 1 1 1 2")
+      == CommandResult { stdout: "{at_gate}{at_gate}{in_hall}{at_gate}{in_hall}The end." }
+  })
+}
+
+test "a refusal names the scene or the file at fault, and changes neither file" with scenarios {
+  with_sign(() => {
+    before = (read_file_bytes("sign.story"), read_file_bytes("sign.pack"))
+    write_file(
+      "typo.story",
+      "== gate -> hall\nThe gate.\n== hall -> celar\nThe hall.\n== cellar\nThe cellar.\n",
+    )
+    write_file(
+      "orphan.story",
+      "== gate -> hall\nThe gate.\n== hall\nThe hall.\n== attic -> gate\nThe attic.\n",
+    )
+
+    expect run_command("pack sign.story -o sign.pack --memory 86")
+      == refusal(1, "the memory limit is too small: the scene hall needs at least 87 bytes")
+    expect run_command("pack typo.story -o sign.pack")
+      == refusal(1, "line 3: there's no scene named celar")
+    expect run_command("pack orphan.story -o sign.pack")
+      == refusal(1, "no route reaches the scene attic")
+    refused = run_command("pack sign.story -o ./sign.story")
+    expect refused.exit_code == 2 and refused.stdout == ""
+    expect refused.stderr.contains("--out is the script")
+    expect (read_file_bytes("sign.story"), read_file_bytes("sign.pack")) == before
+  })
+}
+
+test "a file that only begins like a packed script is refused by its checksum" with scenarios {
+  with_tool(() => {
+    write_file("torn.pack", "BSC1 and then the rest was lost in the post.\n")
+    expect run_command("play torn.pack")
+      == refusal(1, "the packed script is damaged: its checksum is wrong")
+  })
+}
