@@ -1,8 +1,9 @@
-// The command line, and all reading and writing of files.
+// The command line, and the files that each command reads.
 import cli
 import io
 import system
 import ./layout
+import ./outputs { check_slot, write_packed, write_save }
 import ./packed
 import ./packer
 import ./places { Start }
@@ -51,24 +52,6 @@ fn pack(script_path: Path, out: Path, memory_limit: Limit) {
   io.print_error(report.summary(scenes, packing))
 }
 
-// A disk can fail to sync the folder once the new file is in place. The run then has to succeed,
-// since an error means that the earlier file is still there.
-fn write_packed(path: Path, file: [u8]) {
-  earlier = io.stat(path)
-  io.save_or_print(path, add => add(file)) catch failure {
-    if not has_replaced(path, earlier, file) { fail failure }
-    Log.line("storypack: the packed script is in place, but may not outlast a power cut: {failure}")
-  }
-}
-
-// The bytes alone can't tell, since the earlier file may have had the same ones. They're only read,
-// if they can be, to rule out a file that another run put there.
-fn has_replaced(path: Path, earlier: io.Stat?, file: [u8]) -> Bool {
-  now = (io.stat(path) catch _ { none }) else return false
-  if earlier is some(before) and before.is_same_file(now) { return false }
-  now.kind == :file and now.size == file.size and ((io.read(path) == file) catch _ { true })
-}
-
 fn play(packed_path: Path, steps: [Step], options: PlayOptions) {
   // A save has no room for a name of 4 GiB, which only a forged packed script could have.
   claim never panics except [Save.encode]
@@ -98,44 +81,12 @@ fn play(packed_path: Path, steps: [Step], options: PlayOptions) {
   if options.save is some(slot) { write_save(slot, Save.of(packed.open(file), last)) }
 }
 
-// These are added to and never replaced, even when they lead to a regular file.
-const standard_streams: List<Text> = ["/dev/stdout", "/dev/stderr", "/dev/fd/1", "/dev/fd/2"]
-
-// Fails if a save would replace anything but an empty file or another save, damaged or not.
-fn check_slot(slot: cli.File) {
-  if standard_streams.has(slot.text()) or io.stat(slot.path())?.kind != :file { return }
-
-  var start = List.filled(saves.magic.size, u8(0))
-  size = io.open(slot.path()).read_at(0, edit start)
-  if size > 0 and start[..size] != saves.magic.bytes {
-    fail cli.invalid("storypack", "--save would replace {slot}, which isn't a save")
-  }
-}
-
 fn read_save(path: Path) -> Save {
   file = io.read(path, max_bytes: saves.max_size) catch io.Error { reason: :too_large, .. } {
     fail saves.Damaged.not_a_save
   }
 
   saves.decode(file)
-}
-
-// A disk can fail to sync the folder once the new save is in place. The run then has to succeed,
-// since a reader who tried its choices again would take them from another scene.
-fn write_save(slot: cli.File, save: Save) {
-  claim before io.save(_, _) { check_slot(slot) returned _ }
-
-  file = save.encode()
-  path = slot.path()
-  check_slot(slot)  // Printing can wait on a reader for any time, so the file may have changed.
-  io.save(path, file) catch failure {
-    if not is_in_place(path, file) { fail failure }
-    Log.line("storypack: the save is in place, but may not outlast a power cut: {failure}")
-  }
-}
-
-fn is_in_place(path: Path, file: [u8]) -> Bool {
-  (io.stat(path)?.kind == :file and io.read(path, max_bytes: file.size) == file) catch _ { false }
 }
 
 fn run(command: Command) {

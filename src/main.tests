@@ -125,7 +125,7 @@ test "pack succeeds with a warning if only the last sync fails" with scenarios {
     scenarios.set_disk_fault(:ok)
     set_mode("old", 0o600)
     expect read_file_bytes("old") == read_file_bytes("out")
-    expect done.exit_code == 0 and done.stderr.contains("may not outlast a power cut")
+    expect done.exit_code == 0 and done.stderr.starts_with(warning("the packed script"))
     expect done.stderr.ends_with(report)
   })
 }
@@ -139,6 +139,10 @@ test "pack fails on a disk that's full or fails sooner, even if the bytes would 
     scenarios.set_disk_fault(:ok)
     expect done.exit_code == 2 and read_file_bytes("old") == before
   })
+}
+
+fn warning(output: Str) -> Text {
+  "storypack: {output} is in place, but may not outlast a power cut: "
 }
 
 fn set_mode(name: Str, mode: Int) {
@@ -446,11 +450,23 @@ test "a run on a failing disk moves the save only if it succeeds" with scenarios
     done = run_command("play first 1 --resume slot --save slot")
     scenarios.set_disk_fault(:ok)
     if fault is :error_after(_) {
-      expect done.exit_code == 0 and done.stderr.contains("may not outlast a power cut")
+      expect done.exit_code == 0 and done.stderr.starts_with(warning("the save"))
       expect run_command("play first --resume slot").stdout == lamp
     } else {
       expect done.exit_code == 2 and read_file_bytes("slot") == before
     }
+  })
+}
+
+test "a save succeeds on a disk that's full or fails sooner, if the bytes would be the same"
+    with scenarios {
+  with_save(() => {
+    before = read_file_bytes("slot")
+    scenarios.set_disk_fault(each(:full, :error))
+    done = run_command("play first --resume slot --save slot")
+    scenarios.set_disk_fault(:ok)
+    expect done.exit_code == 0 and done.stderr.starts_with(warning("the save"))
+    expect read_file_bytes("slot") == before
   })
 }
 
