@@ -76,7 +76,7 @@ pub fn pack(scenes: [Scene], memory_limit: Int = layout.max_memory) -> Packing {
   found = repeats.find(scenes)
   job = Job { scenes, tree, repeats: found, memory_limit }
   attempts = job.attempts()
-  unlifted = job.finished(best_unlifted(attempts).start.blocks)
+  unlifted = job.finished(best_unlifted(attempts).blocks)
   lifted = job.finished(best_of(attempts).result.blocks)
   best = if lifted.file.size < unlifted.file.size { lifted } else { unlifted }
   phrase_count = best.phrase_count()
@@ -97,17 +97,23 @@ data Version { blocks: List<Block>, file: List<u8> }
 
 fn Version.phrase_count(self) -> Int { @blocks.sum(block => block.preface().size) }
 
-// A version whose texts have one part in `share` of the spare memory, before and after lifting.
+// One split of the memory, in which texts have one part in `share` of what's spare. The start is
+// what the lifter was given, so its only phrases are passages that were reserved.
 data Attempt { share: Int, start: Version, result: Version }
 
 fn best_of(attempts: [Attempt]) -> read Attempt {
   attempts.min_by(attempt => attempt.result.file.size) else panic("there's always an attempt")
 }
 
-fn best_unlifted(attempts: [Attempt]) -> read Attempt {
-  attempts.min_by(attempt => (attempt.start.phrase_count(), attempt.start.file.size))
+// The smallest start that has no phrases, which is what lifting has to beat. The first search's
+// starts never have any, so there's always one.
+fn best_unlifted(attempts: [Attempt]) -> read Version {
+  best = attempts.min_by(attempt => (has_prefaces(attempt.start.blocks), attempt.start.file.size))
     else panic("there's always an attempt")
+  best.start
 }
+
+fn has_prefaces(blocks: [Block]) -> Bool { blocks.any(block => not block.preface().is_empty()) }
 
 fn Job.written(self, take blocks: List<Block>) -> Version {
   file = writer.write(@scenes, blocks, @tree)
@@ -132,42 +138,70 @@ fn Job.copy_from_every_dominator(self) -> List<Block> {
   blocks
 }
 
-// The first of these hold only what saves the most for its size. If the best of them writes out a
-// long passage again although there's room for it, the later ones hold that before anything else.
 fn Job.attempts(self) -> List<Attempt> {
   unlimited = @copy_from_every_dominator()
-  first = @attempts_from(plan.plain_blocks(@scenes), unlimited, [1, 2, 4, least_share])
-  best = best_of(first)
-  codebook = @census(best.result.blocks).trial_codes()
-  held = passages.reserve(@scenes, @tree, @repeats, best.result.blocks, codebook, @memory_limit)
-    else return first
-  first + @attempts_from(held, unlimited, [best.share, least_share])
+  first = @first_search(unlimited)
+  second = @second_search(unlimited, best_of(first))
+  first + second
 }
 
-// Kept texts and prefaces compete for memory, and the best split depends on the story. So each of
-// these gives the texts another share of what the base leaves.
-fn Job.attempts_from(self, base: [Block], unlimited: [Block], shares: [Int]) -> List<Attempt> {
-  var fullest = copy base
-  for scene, edit block in fullest { block.is_kept = block.is_kept or unlimited[scene].is_kept }
-  wanted = plan.peak_memory(fullest, @tree)
-  least = plan.peak_memory(base, @tree)
-  var limits = shares.map(share => (share, min(least + (@memory_limit - least) / share, wanted)))
+// This reserves nothing, so all the memory goes to what saves the most for its size.
+fn Job.first_search(self, unlimited: [Block]) -> List<Attempt> {
+  reserved = plan.plain_blocks(@scenes)
+  Search { job: self, unlimited, reserved }.attempts([1, 2, 4, least_share])
+}
+
+// This only runs if the best attempt so far writes out a long passage again although there's room
+// for it. It reserves that room before anything else.
+fn Job.second_search(self, unlimited: [Block], best: Attempt) -> List<Attempt> {
+  found = best.result.blocks
+  codebook = @census(found).trial_codes()
+  reserved =
+    passages.reserve(@scenes, @tree, @repeats, found, codebook, @memory_limit) else return []
+  Search { job: self, unlimited, reserved }.attempts([best.share, least_share])
+}
+
+// Kept texts and prefaces compete for memory, and the best split depends on the story. So a search
+// tries several splits of the memory that it hasn't reserved.
+type Search {
+  job: read Job,
+  unlimited: [Block],  // What scenes would copy from texts if there were no limit and no prefaces.
+  reserved: [Block],   // The texts and phrases that are held from the outset. These copy nothing.
+}
+
+fn Search.attempts(self, shares: [Int]) -> List<Attempt> {
+  least = plan.peak_memory(@reserved, @job.tree)
+  spare = @job.memory_limit - least
+  most = @memory_for_every_useful_text()
+  var limits = shares.map(share => (share, min(least + spare / share, most)))
   limits.dedup_by(((_, limit)) => limit)
   parallel.map(limits, ((share, limit)) => {
-    start = @polished(@fit_texts(base, unlimited, limit))
-    Attempt { share, start, result: @lift(start) }
+    start = @job.polished(@fit_texts(limit))
+    Attempt { share, start, result: @job.lift(start) }
   })
 }
 
-// Unless the unlimited blocks will do, this adds just their best texts to the base.
-fn Job.fit_texts(self, base: [Block], unlimited: [Block], limit: Int) -> List<Block> {
-  has_prefaces = base.any(block => not block.preface().is_empty())
-  if not has_prefaces and plan.peak_memory(unlimited, @tree) <= limit { return copy unlimited }
+// Giving texts any more than this would only repeat an attempt.
+fn Search.memory_for_every_useful_text(self) -> Int {
+  var blocks = copy @reserved
+  for scene, edit block in blocks { block.is_kept = block.is_kept or @unlimited[scene].is_kept }
+  plan.peak_memory(blocks, @job.tree)
+}
 
-  savings = budget.text_savings(unlimited, @tree, @census(unlimited).exact_codes())
-  var blocks = copy base
-  budget.keep_best_texts(edit blocks, @tree, savings, limit)
-  @match_afresh(edit blocks)
+// Keeps the best texts that fit beside what's reserved, and matches the story against those.
+fn Search.fit_texts(self, limit: Int) -> List<Block> {
+  tree = @job.tree
+
+  // If every useful text fits, the matching has been done already. But it was done without
+  // prefaces, so taking it would lose a reserved phrase.
+  if not has_prefaces(@reserved) and plan.peak_memory(@unlimited, tree) <= limit {
+    return copy @unlimited
+  }
+
+  savings = budget.text_savings(@unlimited, tree, @job.census(@unlimited).exact_codes())
+  var blocks = copy @reserved
+  budget.keep_best_texts(edit blocks, tree, savings, limit)
+  @job.match_afresh(edit blocks)
   blocks
 }
 

@@ -19,6 +19,10 @@ const least_waste = 512
 // nothing.
 const allowance = 192
 
+// A passage is only held if it's worth at least one part in this many of the most wasteful one. The
+// room for a lesser one is left to the search, which may have better uses for it.
+const least_worth_share = 16
+
 // How many bytes and occurrences may be looked at for each byte of the story.
 const effort = 8
 
@@ -57,7 +61,7 @@ pub fn reserve(
 
   // That includes those with no waste, since the next search could lose one that this one held.
   for (_, passage) in ranked {
-    if passage.worth() >= worst.worth() / 16 { holder.hold(passage) }
+    if passage.worth() >= worst.worth() / least_worth_share { holder.hold(passage) }
   }
 
   take holder.blocks
