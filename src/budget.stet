@@ -1,8 +1,22 @@
 // Shares out the player's memory. Bytes that a scene holds are needed at every scene that it
 // dominates, and those are one range of the tree's order.
 import ./dominators { Tree }
+import ./layout { entry_overhead }
 import ./plan { Block }
 import ./writer { Codebook }
+
+// Bytes that each scene from `start` to `end` in the tree's order has to hold.
+pub type Charge { start: Int, end: Int, pub readonly bytes: Int }
+
+// A scene needs its own text whether or not it's kept, so only the scenes below it pay.
+pub fn Charge.to_keep(scene: Int, block: Block, tree: Tree) -> Charge {
+  Charge { start: tree.positions[scene] + 1, end: tree.ends[scene], bytes: block.text().bytes.size }
+}
+
+// A phrase is a new entry, which its home pays for as well as the scenes below.
+pub fn Charge.to_lift(home: Int, size: Int, tree: Tree) -> Charge {
+  Charge { start: tree.positions[home], end: tree.ends[home], bytes: entry_overhead + size }
+}
 
 // A segment tree over the scenes' needs. Node 1 covers them all, and node n has the halves 2n and
 // 2n + 1. `added` is what was added to all of a node's range, and `peaks` includes that.
@@ -17,17 +31,16 @@ pub fn Budget.new(blocks: [Block], tree: Tree, limit: Int) -> Budget {
   Budget { limit, leaf_count, peaks, added: List.filled(2 * leaf_count, 0) }
 }
 
-// Whether each scene from `start` to `end` in the tree's order has room for these bytes.
-pub fn Budget.has_room(self, start: Int, end: Int, bytes: Int) -> Bool {
-  require start < end
+pub fn Budget.has_room(self, charge: Charge) -> Bool {
+  require charge.start < charge.end
 
-  @peak(1, 0, @leaf_count, start, end) + bytes <= @limit
+  @peak(1, 0, @leaf_count, charge.start, charge.end) + charge.bytes <= @limit
 }
 
-// Takes the bytes at each of those scenes, if they all have room.
-pub fn Budget.spend(edit self, start: Int, end: Int, bytes: Int) -> Bool {
-  if not @has_room(start, end, bytes) { return false }
-  @add(1, 0, @leaf_count, start, end, bytes)
+// Takes the bytes at each of the charge's scenes, if they all have room.
+pub fn Budget.spend(edit self, charge: Charge) -> Bool {
+  if not @has_room(charge) { return false }
+  @add(1, 0, @leaf_count, charge.start, charge.end, charge.bytes)
   true
 }
 
@@ -76,8 +89,6 @@ pub fn keep_best_texts(edit blocks: [Block], tree: Tree, savings: [Int], limit: 
   var useful = tree.order.filter(scene => savings[scene] > 0 and not blocks[scene].is_kept)
   useful.sort_by(scene => -F64(savings[scene]) / F64(blocks[scene].text().bytes.size))
   for scene in useful {
-    // A scene needs its own text whether or not it's kept.
-    size = blocks[scene].text().bytes.size
-    blocks[scene].is_kept = budget.spend(tree.positions[scene] + 1, tree.ends[scene], size)
+    blocks[scene].is_kept = budget.spend(Charge.to_keep(scene, blocks[scene], tree))
   }
 }

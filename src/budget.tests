@@ -12,10 +12,31 @@ test "spending matches a plain list of needs" (seed: Int, requests: List<(u8, u8
     start = Int(min(one % 13, other % 13))
     end = Int(max(one % 13, other % 13)) + 1
     fits = model[start..end].all(need => need + bytes <= 600)
-    expect budget.spend(start, end, bytes) == fits
+    expect budget.spend(Charge { start, end, bytes }) == fits
     if fits {
       for edit need in model[start..end] { need += bytes }
     }
+  }
+}
+
+test "a charge adds just what the player would need" (seed: Int, size: u8, keeps: Bool) {
+  scenes = random_story(seed, 13)
+  tree = dominators.find(scenes)
+  scene = seed.floor_mod(13)
+  var blocks = plan.plain_blocks(scenes)
+  before = plan.memory_needs(blocks, tree)
+  charge = if keeps {
+    blocks[scene].is_kept = true
+    Charge.to_keep(scene, blocks[scene], tree)
+  } else {
+    blocks[scene].entries.push(plan.Entry { bytes: List.filled(size, u8(0)) })
+    Charge.to_lift(scene, size, tree)
+  }
+
+  after = plan.memory_needs(blocks, tree)
+  for position, other in tree.order {
+    pays = charge.start <= position < charge.end
+    expect after[other] - before[other] == if pays { charge.bytes } else { 0 }
   }
 }
 

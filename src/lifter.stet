@@ -3,10 +3,10 @@
 // Every repeat gets a quick estimate of what it would save, and the most promising is tried first.
 // Trying one prices it exactly, in the codebook's bits, against the tokens as they then stand.
 import parallel
-import ./budget { Budget }
+import ./budget { Budget, Charge }
 import ./dominators { Tree }
 import ./draft { Draft, Spot }
-import ./layout { entry_overhead, text_entry }
+import ./layout { text_entry }
 import ./plan { Block, Entry, Reference, Source, least_saving }
 import ./repeats { Repeat, Repeats }
 import ./writer { Codebook }
@@ -118,7 +118,8 @@ fn Lifter.estimate(self, repeat: Repeat) -> Int {
   // Most of the time goes on looking at tokens, so what can't be lifted is ruled out first.
   if count == repeat.count and not @has_rivals(samples[..count]) { return 0 }
   source = @source_for(samples[..count])
-  if not @has_room(source) { return 0 }
+  charge = @charge_for(source)
+  if not @budget.has_room(charge) { return 0 }
 
   var saved = 0, phrase_bits = Int.max_value()
   for spot in samples[..count] {
@@ -127,13 +128,11 @@ fn Lifter.estimate(self, repeat: Repeat) -> Int {
   }
 
   saving = saved * repeat.count / count - phrase_bits - least_saving
-  (1024 * saving).ceil_div(memory_of(source))
+  (1024 * saving).ceil_div(charge.bytes)
 }
 
-fn memory_of(source: Source) -> Int { entry_overhead + source.size }
-
-fn Lifter.has_room(self, source: Source) -> Bool {
-  @budget.has_room(@tree.positions[source.scene], @tree.ends[source.scene], memory_of(source))
+fn Lifter.charge_for(self, source: Source) -> Charge {
+  Charge.to_lift(source.scene, source.size, @tree)
 }
 
 // The entry that a phrase for these spots would be: the next one at their common dominator.
@@ -157,7 +156,7 @@ fn Lifter.propose(self, repeat: Repeat) -> Proposal? {
   var source = @source_for(spots)
 
   // The estimate found room above its sample, so the spots that are outside that branch do without.
-  if not @has_room(source) {
+  if not @budget.has_room(@charge_for(source)) {
     (samples, count) = @sample(repeat)
     home = @source_for(samples[..count]).scene
     spots.retain(spot => @tree.dominates(home, spot.scene))
@@ -237,12 +236,10 @@ fn Lifter.phrase_from(self, spot: Spot, home: Source) -> Entry {
 
 // Lifts a phrase only if the total shrinks and the memory limit still holds.
 fn Lifter.accept(edit self, take proposal: Proposal) -> Bool {
-  home = proposal.source.scene
   if proposal.saving < least_saving { return false }
-  memory = memory_of(proposal.source)
-  if not @budget.spend(@tree.positions[home], @tree.ends[home], memory) { return false }
+  if not @budget.spend(@charge_for(proposal.source)) { return false }
 
   for spot in proposal.spots { @draft.replace(spot.scene, use_at(spot, proposal.source)) }
-  @blocks[home].entries.push(take proposal.phrase)
+  @blocks[proposal.source.scene].entries.push(take proposal.phrase)
   true
 }

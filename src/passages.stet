@@ -3,10 +3,10 @@
 // Texts are kept, and phrases lifted, by what they save for each byte of memory. So a passage can
 // lose its room to later copies of itself, or to small things that save far less in all. This looks
 // for that in a finished search, so that another can start with the passage already held.
-import ./budget { Budget }
+import ./budget { Budget, Charge }
 import ./dominators { Tree }
 import ./draft { Draft, Spot }
-import ./layout { entry_overhead, text_entry }
+import ./layout { text_entry }
 import ./plan { Block, Entry, Source }
 import ./repeats { Repeat, Repeats, long_phrase }
 import ./script { Scene }
@@ -162,8 +162,7 @@ fn Holder.bytes(self, passage: Passage) -> [u8] {
 
 fn Holder.has_room_to_keep(self, scene: Int) -> Bool {
   block = @blocks[scene]
-  block.is_kept
-    or @budget.has_room(@tree.positions[scene] + 1, @tree.ends[scene], block.text().bytes.size)
+  block.is_kept or @budget.has_room(Charge.to_keep(scene, block, @tree))
 }
 
 fn Holder.can_keep(self, passage: Passage) -> Bool {
@@ -171,18 +170,16 @@ fn Holder.can_keep(self, passage: Passage) -> Bool {
 }
 
 fn Holder.can_lift(self, passage: Passage) -> Bool {
-  home = passage.home
-  @budget.has_room(@tree.positions[home], @tree.ends[home], entry_overhead + passage.size)
+  @budget.has_room(Charge.to_lift(passage.home, passage.size, @tree))
 }
 
 // Keeps the text of the passage's home, or else lifts the passage there, if either still fits.
 fn Holder.hold(edit self, passage: Passage) {
   home = passage.home
-  (start, end) = (@tree.positions[home], @tree.ends[home])
   if @can_keep(passage) {
     edit block = @blocks[home]
-    block.is_kept = block.is_kept or @budget.spend(start + 1, end, block.text().bytes.size)
-  } else if @budget.spend(start, end, entry_overhead + passage.size) {
+    block.is_kept = block.is_kept or @budget.spend(Charge.to_keep(home, block, @tree))
+  } else if @budget.spend(Charge.to_lift(home, passage.size, @tree)) {
     @blocks[home].entries.push(Entry { bytes: copy @bytes(passage) })
   }
 }
