@@ -2,11 +2,9 @@
 // the rest of their scene.
 import ./dominators { Tree }
 import ./plan { Block, Reference }
+import ./spots { Spot }
 import ./totals { Totals }
 import ./writer { Codebook }
-
-// Some bytes of a scene's text.
-pub data Spot { scene: Int, start: Int, end: Int }
 
 // What the draft says about a byte that's written out by itself.
 const uncovered = u32.max_value()

@@ -5,10 +5,11 @@
 import parallel
 import ./budget { Budget, Charge }
 import ./dominators { Tree }
-import ./draft { Draft, Spot }
+import ./draft { Draft }
 import ./layout { text_entry }
 import ./plan { Block, Entry, Reference, Source, least_saving }
 import ./repeats { Repeat, Repeats }
+import ./spots { Spot, any_off_line, has_rivals, home_of }
 import ./writer { Codebook }
 
 // How many of a repeat's occurrences an estimate looks at.
@@ -116,7 +117,7 @@ fn Lifter.estimate(self, repeat: Repeat) -> Int {
   (samples, count) = @sample(repeat)
 
   // Most of the time goes on looking at tokens, so what can't be lifted is ruled out first.
-  if count == repeat.count and not @has_rivals(samples[..count]) { return 0 }
+  if count == repeat.count and not has_rivals(samples[..count], @tree) { return 0 }
   source = @source_for(samples[..count])
   charge = @charge_for(source)
   if not @budget.has_room(charge) { return 0 }
@@ -137,8 +138,7 @@ fn Lifter.charge_for(self, source: Source) -> Charge {
 
 // The entry that a phrase for these spots would be: the next one at their common dominator.
 fn Lifter.source_for(self, spots: [Spot]) -> Source {
-  var scene = spots[0].scene
-  for spot in spots { scene = @tree.common_dominator(scene, spot.scene) }
+  scene = home_of(spots, @tree)
   entry = @blocks[scene].entries.size
   Source { scene, level: @tree.levels[scene], entry, size: spots[0].end - spots[0].start }
 }
@@ -158,30 +158,25 @@ fn Lifter.propose(self, repeat: Repeat) -> Proposal? {
   // The estimate found room above its sample, so the spots that are outside that branch do without.
   if not @budget.has_room(@charge_for(source)) {
     (samples, count) = @sample(repeat)
-    home = @source_for(samples[..count]).scene
+    home = home_of(samples[..count], @tree)
     spots.retain(spot => @tree.dominates(home, spot.scene))
     source = @source_for(spots)
   }
 
-  if not @may_gain_as_rivals(spots, source) { return none }
+  // For two rivals to gain, one that's off the line has to. In a story that's mostly one line, that
+  // rules a phrase out while pricing hardly any of its spots.
+  if not any_off_line(spots, @tree, spot => @saving_at(spot, source) > 0) { return none }
 
   // Leaving out the spots that wouldn't gain can bring the common dominator nearer, which changes
   // what the others pay.
   loop {
     (gainers, saved) = @gainers(spots, source)
-    if not @has_rivals(gainers) { return none }
+    if not has_rivals(gainers, @tree) { return none }
     spots = gainers
     nearest = @source_for(spots)
     if nearest == source { return @priced(source, spots, saved) }
     source = nearest
   }
-}
-
-// Spots on the way down to the deepest one are never rivals of each other, so another has to gain.
-// In a story that's mostly one line, that rules a phrase out while pricing hardly any of its spots.
-fn Lifter.may_gain_as_rivals(self, spots: [Spot], source: Source) -> Bool {
-  deepest = spots.max_by(spot => @tree.levels[spot.scene]) else return false
-  spots.any(spot => not @tree.dominates(spot.scene, deepest.scene) and @saving_at(spot, source) > 0)
 }
 
 // The spots that would gain by using the source, and their total gain. No two of them touch the
@@ -201,12 +196,6 @@ fn Lifter.gainers(self, spots: [Spot], source: Source) -> (List<Spot>, Int) {
   }
 
   (gainers, saved)
-}
-
-// Whether two of the spots are in scenes of which neither dominates the other.
-fn Lifter.has_rivals(self, spots: [Spot]) -> Bool {
-  deepest = spots.max_by(spot => @tree.levels[spot.scene]) else return false
-  spots.any(spot => not @tree.dominates(spot.scene, deepest.scene))
 }
 
 fn Lifter.priced(self, source: Source, take spots: List<Spot>, saved: Int) -> Proposal {

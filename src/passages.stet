@@ -5,11 +5,12 @@
 // for that in a finished search, so that another can start with the passage already held.
 import ./budget { Budget, Charge }
 import ./dominators { Tree }
-import ./draft { Draft, Spot }
+import ./draft { Draft }
 import ./layout { text_entry }
 import ./plan { Block, Entry, Source }
 import ./repeats { Repeat, Repeats, long_phrase }
 import ./script { Scene }
+import ./spots { Spot, home_of }
 import ./writer { Codebook }
 
 // Another search takes time, so there have to be this many bits to save on one passage.
@@ -30,15 +31,14 @@ const effort = 8
 data Passage { size: Int, spots: List<Spot>, home: Int }
 
 fn Passage.at(take spots: List<Spot>, tree: Tree) -> Passage {
-  var home = spots[0].scene
-  for spot in spots { home = tree.common_dominator(home, spot.scene) }
+  home = home_of(spots, tree)
   Passage { size: spots[0].end - spots[0].start, spots, home }
 }
 
-// How many bytes of text are spared by storing it only once.
-fn Passage.worth(self) -> Int { (@spots.size - 1) * @size }
+// How many bytes of text are spared by storing only once what this many scenes have.
+fn bytes_spared(size: Int, scene_count: Int) -> Int { (scene_count - 1) * size }
 
-fn worth(repeat: Repeat) -> Int { (Int(repeat.scene_count) - 1) * Int(repeat.size) }
+fn Passage.worth(self) -> Int { bytes_spared(@size, @spots.size) }
 
 // Returns blocks that copy nothing yet, and hold just the story's main passages. That's none unless
 // the blocks that were `found` write out a passage again although there's room to hold it.
@@ -94,7 +94,7 @@ type Holder { tree: read Tree, blocks: List<Block>, budget: Budget }
 fn Holder.passages(self, repeats: Repeats) -> List<Passage> {
   var passages = List<Passage>(), effort_left = effort * repeats.scene_at.size
   var is_taken = List.filled(repeats.scene_at.size, false)
-  for repeat in repeats.long.sorted_by(repeat => -worth(repeat)) {
+  for repeat in repeats.long.sorted_by(repeat => -bytes_spared(repeat.size, repeat.scene_count)) {
     if effort_left <= 0 { break }
     effort_left -= repeat.size
     positions = repeats.positions(repeat)

@@ -1,6 +1,6 @@
 // Finds the phrases that occur more than once in a story, wherever they are.
-import ./draft { Spot }
 import ./script { Scene }
+import ./spots { Spot }
 import ./suffixes
 
 const shortest_phrase = 4
