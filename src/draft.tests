@@ -17,7 +17,8 @@ test "a replacement changes the total by just what was quoted" (seed: Int) {
   codebook = Census.of(scenes, blocks, tree).trial_codes()
   matcher.find_copies(edit blocks, tree, codebook)
 
-  var draft = Draft.of(blocks, tree, codebook), total = codebook.block_bits(scenes, blocks, tree)
+  var draft = Draft.of(blocks, tree, codebook)
+  var total = codebook.index(scenes, blocks, tree)[blocks.size]
   for _ in 0..20 {
     scene = rng.between(1, 5)
     if scenes[scene].text.is_empty() { continue }
@@ -30,7 +31,7 @@ test "a replacement changes the total by just what was quoted" (seed: Int) {
     total += codebook.reference_bits(reference, tree.levels[scene]) - draft.bits_freed(spot)
     draft.replace(scene, reference)
     draft.save_to(edit blocks)
-    expect codebook.block_bits(scenes, blocks, tree) == total
+    expect codebook.index(scenes, blocks, tree)[blocks.size] == total
   }
 
   expect unpacker.unpack(writer.write(scenes, blocks, tree)).scenes == scenes

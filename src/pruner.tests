@@ -6,7 +6,6 @@ import ./repeats
 import ./script
 import ./stories { random_story }
 import ./unpacker
-import ./writer { Census }
 
 // Matching again after lifting leaves some phrases idle, and gives others partial copies.
 fn lifted(scenes: [Scene], tree: Tree) -> List<Block> {
@@ -35,7 +34,7 @@ test "each removal changes the real file by just what was quoted" (seed: Int) {
 
     file = writer.write(scenes, round.result(), tree)
     expect (8 * (file.size - size) - growth).abs() < 8  // Only the padding isn't counted.
-    expect round.ledger.growth(Ledger.of(scenes, round.result(), tree).tally) == 0
+    expect round.ledger.growth(Census.of_blocks(scenes, round.result(), tree)) == 0
     expect unpacker.unpack(file).scenes == scenes
   }
 }

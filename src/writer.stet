@@ -81,6 +81,12 @@ fn put_block<S: Sink>(edit sink: S, scene: Int, choices: [Int], block: Block, tr
   put_entry(edit sink, :text_size, block.text(), tree.levels[scene])
 }
 
+fn put_blocks<S: Sink>(edit sink: S, scenes: [Scene], blocks: [Block], tree: Tree) {
+  for scene, block in blocks {
+    put_block(edit sink, scene, scenes[scene].choices, block, tree)
+  }
+}
+
 fn put_names<S: Sink>(edit sink: S, scenes: [Scene]) {
   for number, scene in scenes {
     name = scene.name.bytes
@@ -91,22 +97,53 @@ fn put_names<S: Sink>(edit sink: S, scenes: [Scene]) {
   }
 }
 
-// How often each symbol of each alphabet occurs.
-pub type Census { counts: List<List<Int>> }
-
-Census is Sink {
-  fn symbol(edit self, alphabet: Alphabet, symbol: Int) { @counts[Int(alphabet)][symbol] += 1 }
-  fn plain(edit self, _value: Int, _width: Int) {}
+// How often each symbol of each alphabet occurs, and how many plain bits there are.
+pub type Census {
+  pub readonly counts: List<List<Int>>,
+  pub readonly plain_bits: Int = 0,
+  times: Int = 1,  // How many times to count what's put next.
 }
 
-pub fn Census.of(scenes: [Scene], blocks: [Block], tree: Tree) -> Census {
-  var census = Census { counts: Alphabet.all.map(each => List.filled(each.symbol_count, 0)) }
-  for scene, block in blocks {
-    put_block(edit census, scene, scenes[scene].choices, block, tree)
-  }
+Census is Sink {
+  fn symbol(edit self, alphabet: Alphabet, symbol: Int) { @counts[Int(alphabet)][symbol] += @times }
+  fn plain(edit self, _value: Int, width: Int) { @plain_bits += @times * width }
+}
 
+// Counts the blocks and the scenes' names, which is all that the file's codes are used for.
+pub fn Census.of(scenes: [Scene], blocks: [Block], tree: Tree) -> Census {
+  var census = Census.of_blocks(scenes, blocks, tree)
   put_names(edit census, scenes)
   census
+}
+
+pub fn Census.of_blocks(scenes: [Scene], blocks: [Block], tree: Tree) -> Census {
+  var census = Census { counts: Alphabet.all.map(each => List.filled(each.symbol_count, 0)) }
+  put_blocks(edit census, scenes, blocks, tree)
+  census
+}
+
+// Makes a number one less, in this many of the places where it's written.
+pub fn Census.count_down(edit self, alphabet: Alphabet, number: Int, places: Int) {
+  @times = -places
+  put_number(edit self, alphabet, number)
+  @times = places
+  put_number(edit self, alphabet, number - 1)
+}
+
+// Here and below, `times` is negative to take something away.
+pub fn Census.add_bytes(edit self, bytes: [u8], times: Int) {
+  @times = times
+  for byte in bytes { @symbol(:token, byte) }
+}
+
+pub fn Census.add_reference(edit self, reference: Reference, level: Int, times: Int) {
+  @times = times
+  put_reference(edit self, reference, level)
+}
+
+pub fn Census.add_phrase(edit self, phrase: Entry, level: Int, times: Int) {
+  @times = times
+  put_entry(edit self, :phrase_size, phrase, level)
 }
 
 // A code for each alphabet.
@@ -202,14 +239,15 @@ pub fn Codebook.phrase_count_bits(self, count: Int) -> Int {
   meter.total
 }
 
-// What all of the blocks cost.
-pub fn Codebook.block_bits(self, scenes: [Scene], blocks: [Block], tree: Tree) -> Int {
-  var meter = Meter { codebook: self }
+// Where each block starts, and then where the last one ends, in bits.
+pub fn Codebook.index(self, scenes: [Scene], blocks: [Block], tree: Tree) -> List<Int> {
+  var meter = Meter { codebook: self }, index: List<Int> = [0]
   for scene, block in blocks {
     put_block(edit meter, scene, scenes[scene].choices, block, tree)
+    index.push(meter.total)
   }
 
-  meter.total
+  index
 }
 
 type Meter { codebook: read Codebook, total: Int = 0 }
@@ -224,39 +262,27 @@ Meter is Sink {
 
 // Works out exactly how a change to the blocks would alter the size of the file that `write` makes,
 // with its new codes and its index.
-pub type Ledger { scene_count: Int, pub readonly tally: Tally, costs: List<Cost> }
-
-// The blocks' symbols and plain bits. Each one that's put here counts `times` times.
-pub type Tally { counts: List<List<Int>>, plain_bits: Int = 0, times: Int = 1 }
-
-Tally is Sink {
-  fn symbol(edit self, alphabet: Alphabet, symbol: Int) { @counts[Int(alphabet)][symbol] += @times }
-  fn plain(edit self, _value: Int, width: Int) { @plain_bits += @times * width }
-}
+pub type Ledger { scene_count: Int, pub readonly census: Census, costs: List<Cost> }
 
 pub fn Ledger.of(scenes: [Scene], blocks: [Block], tree: Tree) -> Ledger {
-  var tally = Tally { counts: Alphabet.all.map(each => List.filled(each.symbol_count, 0)) }
-  for scene, block in blocks {
-    put_block(edit tally, scene, scenes[scene].choices, block, tree)
-  }
-
-  costs = tally.counts.map(counts => Cost.of(counts))
-  Ledger { scene_count: scenes.size, tally, costs }
+  census = Census.of_blocks(scenes, blocks, tree)
+  costs = census.counts.map(counts => Cost.of(counts))
+  Ledger { scene_count: scenes.size, census, costs }
 }
 
-// How many bits longer the file would be with this tally.
-pub fn Ledger.growth(self, changed: Tally) -> Int {
-  @bits(@costs_of(changed), changed.plain_bits) - @bits(@costs, @tally.plain_bits)
+// How many bits longer the file would be with this census.
+pub fn Ledger.growth(self, changed: Census) -> Int {
+  @bits(@costs_of(changed), changed.plain_bits) - @bits(@costs, @census.plain_bits)
 }
 
-pub fn Ledger.update(edit self, take changed: Tally) {
+pub fn Ledger.update(edit self, take changed: Census) {
   @costs = @costs_of(changed)
-  @tally = changed
+  @census = changed
 }
 
-fn Ledger.costs_of(self, changed: Tally) -> List<Cost> {
+fn Ledger.costs_of(self, changed: Census) -> List<Cost> {
   List.filled_by(@costs.size, at => {
-    if changed.counts[at] == @tally.counts[at] { @costs[at] } else { Cost.of(changed.counts[at]) }
+    if changed.counts[at] == @census.counts[at] { @costs[at] } else { Cost.of(changed.counts[at]) }
   })
 }
 
@@ -264,30 +290,6 @@ fn Ledger.costs_of(self, changed: Tally) -> List<Cost> {
 fn Ledger.bits(self, costs: [Cost], plain_bits: Int) -> Int {
   block_bits = costs.sum(cost => cost.words) + plain_bits
   costs.sum(cost => cost.table) + (@scene_count + 1) * index_width_for(block_bits) + block_bits
-}
-
-// Makes a number one less, in this many of the places where it's written.
-pub fn Tally.count_down(edit self, alphabet: Alphabet, number: Int, places: Int) {
-  @times = -places
-  put_number(edit self, alphabet, number)
-  @times = places
-  put_number(edit self, alphabet, number - 1)
-}
-
-// Here and below, `times` is negative to take something away.
-pub fn Tally.add_bytes(edit self, bytes: [u8], times: Int) {
-  @times = times
-  for byte in bytes { @symbol(:token, byte) }
-}
-
-pub fn Tally.add_reference(edit self, reference: Reference, level: Int, times: Int) {
-  @times = times
-  put_reference(edit self, reference, level)
-}
-
-pub fn Tally.add_phrase(edit self, phrase: Entry, level: Int, times: Int) {
-  @times = times
-  put_entry(edit self, :phrase_size, phrase, level)
 }
 
 fn index_width_for(block_bits: Int) -> Int { u64(block_bits).bit_width() }
@@ -312,13 +314,8 @@ pub fn write(scenes: [Scene], blocks: [Block], tree: Tree) -> List<u8> {
 }
 
 pub fn write_with(codebook: Codebook, scenes: [Scene], blocks: [Block], tree: Tree) -> List<u8> {
-  var meter = Meter { codebook }, index: List<Int> = [0]
-  for scene, block in blocks {
-    put_block(edit meter, scene, scenes[scene].choices, block, tree)
-    index.push(meter.total)
-  }
-
-  index_width = index_width_for(meter.total)
+  index = codebook.index(scenes, blocks, tree)
+  index_width = index_width_for(index[blocks.size])
   var header = List.filled(layout.header_size, u8(0))
   header[..layout.magic.size].copy_from(layout.magic)
   header.store_le32(layout.scene_count_at, u32(scenes.size))
@@ -328,10 +325,7 @@ pub fn write_with(codebook: Codebook, scenes: [Scene], blocks: [Block], tree: Tr
   var output = Output { codebook, out: bits.Writer.append_to(header) }
   for code in codebook.codes { code.write(edit output.out) }
   for offset in index { output.plain(offset, index_width) }
-  for scene, block in blocks {
-    put_block(edit output, scene, scenes[scene].choices, block, tree)
-  }
-
+  put_blocks(edit output, scenes, blocks, tree)
   put_names(edit output, scenes)
 
   var file = (take output.out).finish()
