@@ -1,9 +1,9 @@
 // Shares out the player's memory. Bytes that a scene holds are needed at every scene that it
 // dominates, and those are one range of the tree's order.
+import ./codebook { Codebook }
 import ./dominators { Tree }
 import ./layout { entry_overhead }
 import ./plan { Block }
-import ./writer { Codebook }
 
 // Bytes that each scene from `start` to `end` in the tree's order has to hold.
 pub type Charge { start: Int, end: Int, pub readonly bytes: Int }

@@ -1,10 +1,10 @@
 // The scenes' tokens, in a form that can price and make a change to a few bytes without looking at
 // the rest of their scene.
+import ./codebook { Codebook }
 import ./dominators { Tree }
 import ./plan { Block, Reference }
 import ./spots { Spot }
 import ./totals { Totals }
-import ./writer { Codebook }
 
 // What the draft says about a byte that's written out by itself.
 const uncovered = u32.max_value()

@@ -1,10 +1,11 @@
 import random
+import ./census { Census }
 import ./dominators
 import ./matcher
 import ./plan { Source }
 import ./stories { random_story }
 import ./unpacker
-import ./writer { Census }
+import ./writer
 
 test "a replacement changes the total by just what was quoted" (seed: Int) {
   // The start has every other scene's text, so any spot can be replaced by a copy from it.

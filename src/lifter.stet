@@ -4,13 +4,13 @@
 // Trying one prices it exactly, in the codebook's bits, against the tokens as they then stand.
 import parallel
 import ./budget { Budget, Charge }
+import ./codebook { Codebook }
 import ./dominators { Tree }
 import ./draft { Draft }
 import ./layout { text_entry }
 import ./plan { Block, Entry, Reference, Source, least_saving }
 import ./repeats { Repeat, Repeats }
 import ./spots { Spot, any_off_line, has_rivals, home_of }
-import ./writer { Codebook }
 
 // How many of a repeat's occurrences an estimate looks at.
 const sample_size = 8

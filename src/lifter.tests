@@ -1,3 +1,4 @@
+import ./census { Census }
 import ./dominators
 import ./matcher
 import ./plan
@@ -5,7 +6,7 @@ import ./repeats
 import ./script { Scene }
 import ./stories { can_skip, random_story }
 import ./unpacker
-import ./writer { Census }
+import ./writer
 
 fn matched(scenes: [Scene], tree: Tree) -> List<Block> {
   var blocks = plan.plain_blocks(scenes)

@@ -4,10 +4,10 @@
 // on a walk of the dominator tree that unlinks a scene when it leaves it, so a chain only ever
 // leads into dominators. Once built they never change, and the scenes can be matched on all cores.
 import parallel
+import ./codebook { Codebook }
 import ./dominators { Tree }
 import ./layout { text_entry }
 import ./plan { Block, Reference, Source, shortest_copy }
-import ./writer { Codebook }
 
 // A copy this long is taken at once, which keeps repetitive text from taking quadratic time.
 const long_copy = 96

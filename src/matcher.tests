@@ -1,8 +1,8 @@
+import ./census { Census }
 import ./dominators
 import ./plan
 import ./script { Scene }
 import ./stories { can_skip, random_story }
-import ./writer { Census }
 
 fn matched(scenes: [Scene], is_kept: fn(Int) -> Bool) -> List<Block> {
   tree = dominators.find(scenes)

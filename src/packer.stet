@@ -1,6 +1,7 @@
 // Packs a story, and checks the result before anyone else sees it.
 import parallel
 import ./budget
+import ./census { Census }
 import ./dominators { Tree }
 import ./expected { is_packed }
 import ./layout
@@ -13,7 +14,7 @@ import ./pruner
 import ./repeats { Repeats }
 import ./script { Scene }
 import ./unpacker { is_faithful, needs }
-import ./writer { Census }
+import ./writer
 
 const lifting_rounds = 2
 const polishing_rounds = 3

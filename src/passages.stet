@@ -4,14 +4,14 @@
 // lose its room to later copies of itself, or to small things that save far less in all. This looks
 // for that in a finished search, so that another can start with the passage already held.
 import ./budget { Budget, Charge }
+import ./codebook { Codebook }
 import ./dominators { Tree }
 import ./draft { Draft }
 import ./layout { text_entry }
 import ./plan { Block, Entry, Source }
-import ./repeats { Repeat, Repeats, long_phrase }
+import ./repeats { Repeats, long_phrase }
 import ./script { Scene }
 import ./spots { Spot, home_of }
-import ./writer { Codebook }
 
 // Another search takes time, so there have to be this many bits to save on one passage.
 const least_waste = 512

@@ -1,9 +1,9 @@
 // Tidies the prefaces after a round of lifting, since later phrases take uses away from earlier
 // ones.
+import ./codebook { Codebook }
 import ./dominators { Tree }
 import ./layout { text_entry }
 import ./plan { Block, Entry }
-import ./writer { Codebook }
 
 // How an entry is used: how often whole, and how many bits its copies save over plain bytes.
 data Usage { whole_count: Int = 0, saving: Int = 0 }

@@ -1,7 +1,7 @@
+import ./census { Census }
 import ./dominators
 import ./plan { Reference, Source }
 import ./script
-import ./writer { Census }
 
 test "phrases that don't pay are dropped, and the most used comes first" {
   text = "(twice over)(three times)(three times)(twice over)(three times)(only once)"

@@ -4,11 +4,12 @@
 // each is weighed exactly, against the whole file as it would be written without that phrase.
 import parallel
 import ./buckets
+import ./census { Census }
 import ./dominators { Tree }
 import ./layout { text_entry }
+import ./ledger { Ledger }
 import ./plan { Block, Entry, Reference, Source, least_saving, shortest_copy }
 import ./script { Scene }
-import ./writer { Census, Ledger }
 
 // What's written in place of a copy of a phrase: that part of the phrase's own tokens, or just its
 // bytes.

@@ -6,6 +6,7 @@ import ./repeats
 import ./script
 import ./stories { random_story }
 import ./unpacker
+import ./writer
 
 // Matching again after lifting leaves some phrases idle, and gives others partial copies.
 fn lifted(scenes: [Scene], tree: Tree) -> List<Block> {

@@ -1,6 +1,6 @@
 import ./dominators
+import ./huffman
 import ./script
-import ./stories
 
 test "a one-scene file, worked by hand" {
   scenes = script.parse("== a\nxyx")
@@ -16,32 +16,4 @@ test "a one-scene file, worked by hand" {
   expect input.unsigned(7) == 0b0_0_0_0_010  // Not kept, no choices, no phrases, 3 bytes, x y x.
   expect input.unsigned(3) == 0b0_1_0        // The name shares 0 bytes, and has 1 more, which is a.
   expect input.align() == 0 and input.remaining() == 0
-}
-
-test "pricing a copy's lengths together gives each one's own price" (
-  seed: Int,
-  size: u8,
-  level: u8,
-) {
-  scenes = stories.random_story(seed, 3)
-  codebook = Census.of(scenes, plan.plain_blocks(scenes), dominators.find(scenes)).trial_codes()
-  source = Source {
-    scene: 0,
-    level: Int(level) / 3,
-    entry: seed.floor_mod(20),
-    size: Int(size) + 4,
-  }
-
-  longest = source.size - seed.floor_mod(2)
-  var prices = List<(Int, Int)>()
-  codebook.each_length_bits(
-    source,
-    4,
-    longest,
-    level,
-    (length, bits) => prices.push((length, bits)),
-  )
-  expect prices == List.filled_by(longest - 3, at => {
-    (at + 4, codebook.reference_bits(Reference { at: 0, length: at + 4, source }, level))
-  })
 }
