@@ -3,7 +3,7 @@ import ./buckets
 import ./codebook { Codebook }
 import ./dominators { Tree }
 import ./layout { Alphabet }
-import ./plan { Block, Entry, Reference }
+import ./plan { Block, Entry, Reference, shortest_copy }
 import ./script { Scene }
 import ./symbols { Sink, put_blocks, put_entry, put_names, put_number, put_reference }
 
@@ -59,30 +59,55 @@ pub fn Census.add_phrase(edit self, phrase: Entry, level: Int, times: Int) {
 // The codes that suit just the symbols that were counted.
 pub fn Census.exact_codes(self) -> Codebook { Codebook.fit(@counts) }
 
-// Codes that have a word for every symbol, for trying out tokens that haven't been used yet. Short
-// copies and nearby sources start with a fair share, or they'd never get their first use.
+// Short copies and nearby sources start with a fair share of the trial codes, or they'd never get
+// their first use. A *head start* is a number of uses that's added to the count. These numbers are
+// guesses, which only steer the search, but changing one changes the files that are packed.
+const short_copy = 16         // A copy is short if it has fewer bytes than this.
+const short_copy_share = 512  // Each short length gets one part in this many of the tokens.
+const near_part_levels = 32   // So many levels are near the start, and so many near the scene.
+const near_part_head_start = 16
+const text_head_start = 256  // Most partial copies are of a text, and not of a phrase.
+
+// Codes that have a word for every symbol, for trying out tokens that haven't been used yet.
 pub fn Census.trial_codes(self) -> Codebook {
   var counts = @counts.map(row => row.map(count => count + 1))
   edit tokens = counts[Int(Alphabet.token)]
-  share = tokens.sum() / 512
-  for length in 4..16 {
-    tokens[layout.first_part_token + buckets.of(length)] += share
+  head_start = tokens.sum() / short_copy_share
+  for length in shortest_copy..short_copy {
+    tokens[layout.first_part_token + buckets.of(length)] += head_start
   }
 
-  for symbol in 0..32 { counts[Int(Alphabet.part_level)][symbol] += 16 }
-  counts[Int(Alphabet.part_entry)][layout.text_entry] += 256
+  for symbol in 0..level_symbols(near_part_levels) {
+    counts[Int(Alphabet.part_level)][symbol] += near_part_head_start
+  }
+
+  counts[Int(Alphabet.part_entry)][layout.text_entry] += text_head_start
   Codebook.fit(counts)
 }
 
-// The same, with the words for using a phrase made about as cheap as lifting will leave them.
+// These guess at how phrases will be used once they've been lifted.
+const whole_copy_share = 8  // At least one token in this many will copy a whole phrase.
+const near_whole_levels = 8
+const nearest_whole_head_start = 1024  // It's halved for each level further away.
+const likely_phrases = 8192            // A preface's phrases are likely to have numbers below this.
+const phrase_head_start = 16
+
+// Trial codes in which using a phrase is about as cheap as lifting will leave it.
 pub fn Census.lifting_codes(self) -> Codebook {
   var counts = copy @counts
   edit tokens = counts[Int(Alphabet.token)]
-  tokens[layout.whole_token] = max(tokens[layout.whole_token], tokens.sum() / 8)
-  for symbol in 0..16 {
-    counts[Int(Alphabet.whole_level)][symbol] += 1024 >> (symbol / 2)
+  tokens[layout.whole_token] = max(tokens[layout.whole_token], tokens.sum() / whole_copy_share)
+  for symbol in 0..level_symbols(near_whole_levels) {
+    counts[Int(Alphabet.whole_level)][symbol] += nearest_whole_head_start >> (symbol / 2)
   }
 
-  for bucket in 1..48 { counts[Int(Alphabet.whole_entry)][bucket] += 16 }
+  for bucket in layout.text_entry + 1..buckets.of(likely_phrases) {
+    counts[Int(Alphabet.whole_entry)][bucket] += phrase_head_start
+  }
+
   Census { counts }.trial_codes()
 }
+
+// How many symbols the levels below this have. A bucket has two, since a level can count up from
+// the start or down from the scene.
+fn level_symbols(levels: Int) -> Int { 2 * buckets.of(levels) }
