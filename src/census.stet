@@ -3,57 +3,31 @@ import ./buckets
 import ./codebook { Codebook }
 import ./dominators { Tree }
 import ./layout { Alphabet }
-import ./plan { Block, Entry, Reference, shortest_copy }
+import ./plan { Block, shortest_copy }
 import ./script { Scene }
-import ./symbols { Sink, put_blocks, put_entry, put_names, put_number, put_reference }
+import ./symbols { Sink, put_blocks, put_names }
 
-// How often each symbol of each alphabet occurs, and how many plain bits there are.
-pub type Census {
-  pub readonly counts: List<List<Int>>,
-  pub readonly plain_bits: Int = 0,
-  times: Int = 1,  // How many times to count what's put next.
+// How often each symbol of each alphabet occurs.
+pub type Census { pub readonly counts: List<List<Int>> }
+
+pub fn Census.new() -> Census {
+  Census { counts: Alphabet.all.map(each => List.filled(each.symbol_count, 0)) }
+}
+
+pub fn Census.add(edit self, alphabet: Alphabet, symbol: Int, times: Int) {
+  @counts[Int(alphabet)][symbol] += times
 }
 
 Census is Sink {
-  fn symbol(edit self, alphabet: Alphabet, symbol: Int) { @counts[Int(alphabet)][symbol] += @times }
-  fn plain(edit self, _value: Int, width: Int) { @plain_bits += @times * width }
+  fn symbol(edit self, alphabet: Alphabet, symbol: Int) { @add(alphabet, symbol, 1) }
+  fn plain(edit self, _value: Int, _width: Int) {}
 }
 
-// Counts the blocks and the scenes' names, which is all that the file's codes are used for.
 pub fn Census.of(scenes: [Scene], blocks: [Block], tree: Tree) -> Census {
-  var census = Census.of_blocks(scenes, blocks, tree)
+  var census = Census.new()
+  put_blocks(edit census, scenes, blocks, tree)
   put_names(edit census, scenes)
   census
-}
-
-pub fn Census.of_blocks(scenes: [Scene], blocks: [Block], tree: Tree) -> Census {
-  var census = Census { counts: Alphabet.all.map(each => List.filled(each.symbol_count, 0)) }
-  put_blocks(edit census, scenes, blocks, tree)
-  census
-}
-
-// Makes a number one less, in this many of the places where it's written.
-pub fn Census.count_down(edit self, alphabet: Alphabet, number: Int, places: Int) {
-  @times = -places
-  put_number(edit self, alphabet, number)
-  @times = places
-  put_number(edit self, alphabet, number - 1)
-}
-
-// Here and below, `times` is negative to take something away.
-pub fn Census.add_bytes(edit self, bytes: [u8], times: Int) {
-  @times = times
-  for byte in bytes { @symbol(:token, byte) }
-}
-
-pub fn Census.add_reference(edit self, reference: Reference, level: Int, times: Int) {
-  @times = times
-  put_reference(edit self, reference, level)
-}
-
-pub fn Census.add_phrase(edit self, phrase: Entry, level: Int, times: Int) {
-  @times = times
-  put_entry(edit self, :phrase_size, phrase, level)
 }
 
 // The codes that suit just the symbols that were counted.

@@ -3,31 +3,69 @@
 import ./census { Census }
 import ./dominators { Tree }
 import ./huffman { Cost }
-import ./plan { Block }
+import ./layout { Alphabet }
+import ./plan { Block, Entry, Reference }
 import ./script { Scene }
+import ./symbols { Sink, put_blocks, put_entry, put_number, put_reference }
 import ./writer { index_width_for }
 
-pub type Ledger { scene_count: Int, pub readonly census: Census, costs: List<Cost> }
+// The blocks' census and their plain bits, in a form that the pruner can add to and take from. Each
+// thing that's put here counts `times` times. The packer takes a great many censuses and needs
+// neither of those, so Census itself is kept free of them.
+pub type Tally { census: Census, plain_bits: Int = 0, times: Int = 1 }
+
+Tally is Sink {
+  fn symbol(edit self, alphabet: Alphabet, symbol: Int) { @census.add(alphabet, symbol, @times) }
+  fn plain(edit self, _value: Int, width: Int) { @plain_bits += @times * width }
+}
+
+// Makes a number one less, in this many of the places where it's written.
+pub fn Tally.count_down(edit self, alphabet: Alphabet, number: Int, places: Int) {
+  @times = -places
+  put_number(edit self, alphabet, number)
+  @times = places
+  put_number(edit self, alphabet, number - 1)
+}
+
+// Here and below, `times` is negative to take something away.
+pub fn Tally.add_bytes(edit self, bytes: [u8], times: Int) {
+  @times = times
+  for byte in bytes { @symbol(:token, byte) }
+}
+
+pub fn Tally.add_reference(edit self, reference: Reference, level: Int, times: Int) {
+  @times = times
+  put_reference(edit self, reference, level)
+}
+
+pub fn Tally.add_phrase(edit self, phrase: Entry, level: Int, times: Int) {
+  @times = times
+  put_entry(edit self, :phrase_size, phrase, level)
+}
+
+pub type Ledger { scene_count: Int, pub readonly tally: Tally, costs: List<Cost> }
 
 pub fn Ledger.of(scenes: [Scene], blocks: [Block], tree: Tree) -> Ledger {
-  census = Census.of_blocks(scenes, blocks, tree)
-  costs = census.counts.map(counts => Cost.of(counts))
-  Ledger { scene_count: scenes.size, census, costs }
+  var tally = Tally { census: Census.new() }
+  put_blocks(edit tally, scenes, blocks, tree)
+  costs = tally.census.counts.map(counts => Cost.of(counts))
+  Ledger { scene_count: scenes.size, tally, costs }
 }
 
-// How many bits longer the file would be with this census.
-pub fn Ledger.growth(self, changed: Census) -> Int {
-  @bits(@costs_of(changed), changed.plain_bits) - @bits(@costs, @census.plain_bits)
+// How many bits longer the file would be with this tally.
+pub fn Ledger.growth(self, changed: Tally) -> Int {
+  @bits(@costs_of(changed.census), changed.plain_bits) - @bits(@costs, @tally.plain_bits)
 }
 
-pub fn Ledger.update(edit self, take changed: Census) {
-  @costs = @costs_of(changed)
-  @census = changed
+pub fn Ledger.update(edit self, take changed: Tally) {
+  @costs = @costs_of(changed.census)
+  @tally = changed
 }
 
 fn Ledger.costs_of(self, changed: Census) -> List<Cost> {
   List.filled_by(@costs.size, at => {
-    if changed.counts[at] == @census.counts[at] { @costs[at] } else { Cost.of(changed.counts[at]) }
+    counts = changed.counts[at]
+    if counts == @tally.census.counts[at] { @costs[at] } else { Cost.of(counts) }
   })
 }
 

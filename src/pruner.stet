@@ -4,10 +4,9 @@
 // each is weighed exactly, against the whole file as it would be written without that phrase.
 import parallel
 import ./buckets
-import ./census { Census }
 import ./dominators { Tree }
 import ./layout { text_entry }
-import ./ledger { Ledger }
+import ./ledger { Ledger, Tally }
 import ./plan { Block, Entry, Reference, Source, least_saving, shortest_copy }
 import ./script { Scene }
 
@@ -138,27 +137,27 @@ fn Round.removal_if_idle(self, phrase: Source) -> Removal? {
 }
 
 fn Round.removal(self, phrase: Source, wording: Wording) -> Removal {
-  Removal { phrase, wording, growth: @ledger.growth(@census_without(phrase, wording)) }
+  Removal { phrase, wording, growth: @ledger.growth(@tally_without(phrase, wording)) }
 }
 
-fn Round.census_without(self, phrase: Source, wording: Wording) -> Census {
+fn Round.tally_without(self, phrase: Source, wording: Wording) -> Tally {
   entry = @entry(phrase)
-  var census = copy @ledger.census
+  var tally = copy @ledger.tally
   references = entry.references.map(reference => @renumbered(reference))
-  census.add_phrase(Entry { bytes: entry.bytes, references }, phrase.level, -1)
+  tally.add_phrase(Entry { bytes: entry.bytes, references }, phrase.level, -1)
 
   for use in @usage(phrase).uses {
     text = @entry(use.user).bytes
-    census.add_reference(@renumbered(use.reference), use.user.level, -1)
-    census.add_bytes(text[use.reference.at..use.reference.end()], 1)
+    tally.add_reference(@renumbered(use.reference), use.user.level, -1)
+    tally.add_bytes(text[use.reference.at..use.reference.end()], 1)
     each_replacement(entry, use, wording, found => {
       var reference = @renumbered(found)
       if found.source.scene == phrase.scene and found.source.entry > phrase.entry {
         reference.source.entry -= 1
       }
 
-      census.add_reference(reference, use.user.level, 1)
-      census.add_bytes(text[found.at..found.end()], -1)
+      tally.add_reference(reference, use.user.level, 1)
+      tally.add_bytes(text[found.at..found.end()], -1)
     })
   }
 
@@ -168,12 +167,12 @@ fn Round.census_without(self, phrase: Source, wording: Wording) -> Census {
   for bucket in buckets.of(own_number) + 1..=buckets.of(left.size - 1) {
     number = buckets.start(bucket)
     usage = @usages[phrase.scene][left[number]]
-    census.count_down(:whole_entry, number, usage.whole_count)
-    census.count_down(:part_entry, number, usage.part_count)
+    tally.count_down(:whole_entry, number, usage.whole_count)
+    tally.count_down(:part_entry, number, usage.part_count)
   }
 
-  census.count_down(:phrase_count, left.size - 1, 1)
-  census
+  tally.count_down(:phrase_count, left.size - 1, 1)
+  tally
 }
 
 // Passes on the copies that take the place of a use. The rest of it is written as plain bytes.
@@ -200,7 +199,7 @@ inline fn each_replacement(phrase: Entry, use: Use, wording: Wording, visit: fn(
 
 fn Round.remove(edit self, removal: Removal) {
   Removal { phrase, wording, .. } = removal
-  @ledger.update(@census_without(phrase, wording))
+  @ledger.update(@tally_without(phrase, wording))
   edit left = @left[phrase.scene]
   left.remove(left.partition_point(number => number < phrase.entry))
   @usage(phrase).removal = wording

@@ -1,4 +1,5 @@
 import random
+import ./census { Census }
 import ./dominators
 import ./lifter
 import ./matcher
@@ -35,7 +36,7 @@ test "each removal changes the real file by just what was quoted" (seed: Int) {
 
     file = writer.write(scenes, round.result(), tree)
     expect (8 * (file.size - size) - growth).abs() < 8  // Only the padding isn't counted.
-    expect round.ledger.growth(Census.of_blocks(scenes, round.result(), tree)) == 0
+    expect round.ledger.growth(Ledger.of(scenes, round.result(), tree).tally) == 0
     expect unpacker.unpack(file).scenes == scenes
   }
 }
