@@ -9,15 +9,11 @@ pub const story = "== fork -> left right\nFog.\n== left -> fork\nA wall.\n== rig
 
 // Runs a test's commands on a machine that has `story`, and an `old` packed script of another one.
 pub fn with_tool(commands: fn()) {
-  scenarios.run(
-    main.main,
-    autostart: false,
-    files: [("story", story), ("short", "== a\nHi.\n")],
-    () => {
-      expect run_command("pack short -o old").exit_code == 0
-      commands()
-    },
-  )
+  files = [("story", story.bytes), ("short", "== a\nHi.\n".bytes)]
+  scenarios.run(main.main, autostart: false, files: files, () => {
+    expect run_command("pack short -o old").exit_code == 0
+    commands()
+  })
 }
 
 pub fn refusal(exit_code: u8, message: Str) -> CommandResult {
@@ -88,3 +84,34 @@ pub fn with_save(commands: fn()) {
 }
 
 pub fn save_of(names: List<Text>) -> List<u8> { Save { names }.encode() }
+
+pub const storm = """
+  The storm blows itself out before dawn. You walk down to the quay, where the ferry lies
+  on her side in the mud, and gulls quarrel over what fell from her hold. Nobody speaks.
+  The keeper counts heads twice, writes a number in his book, and shuts it.
+
+  """
+
+pub const noon = """
+  By noon the tide has turned. The landlady brings bread and soup down from the tavern,
+  and the children carry the wet blankets up to the tavern to dry. You give the keeper
+  his brass key. He turns it over in his hand, looks up at the lighthouse, and says that
+  the lighthouse will want oil before the evening. You walk up the cliff together.
+
+  """
+
+// Runs a test's commands on a machine that has six `endings` that are the same, and twelve `days`.
+pub fn with_passages(commands: fn()) {
+  with_tool(() => {
+    var endings = "== start -> e1 e2 e3 e4 e5 e6\n", days = ""
+    for ending in 1..=6 { endings.add("== e{ending}\n{storm}{noon}") }
+    for day in 1..=12 {
+      next = if day < 12 { " -> day{day + 1}" } else { "" }
+      days.add("== day{day}{next}\n{storm}Day {day}.\n")
+    }
+
+    write_file("endings", endings)
+    write_file("days", days)
+    commands()
+  })
+}

@@ -1,6 +1,6 @@
 // Packing a script, and reading it back with unpack and inspect.
 import server/scenarios { CommandResult, read_file, read_file_bytes, run_command, write_file }
-import ./machine { refusal, story, with_tool }
+import ./machine { noon, refusal, storm, story, with_passages, with_tool }
 
 test "a story is packed, played, unpacked and inspected" with scenarios {
   with_tool(() => {
@@ -36,7 +36,7 @@ test "a preface is listed by inspect, and hidden from the player" with scenarios
   })
 }
 
-test "a refused script leaves the earlier output alone" with scenarios {
+test "a script that's refused or missing leaves the earlier output alone" with scenarios {
   with_tool(() => {
     before = read_file_bytes("old")
     write_file("typo", "== a -> b\n")
@@ -58,7 +58,7 @@ test "a limit is refused only if it can't be met" with scenarios {
   })
 }
 
-test "the script is never overwritten" with scenarios {
+test "pack never overwrites its script" with scenarios {
   with_tool(() => {
     expect run_command("pack story -o ./story").exit_code == 2
     expect read_file("story") == story
@@ -122,37 +122,6 @@ test "a refusal names the scene or the file at fault, and changes neither file" 
   })
 }
 
-const storm = """
-  The storm blows itself out before dawn. You walk down to the quay, where the ferry lies
-  on her side in the mud, and gulls quarrel over what fell from her hold. Nobody speaks.
-  The keeper counts heads twice, writes a number in his book, and shuts it.
-
-  """
-
-const noon = """
-  By noon the tide has turned. The landlady brings bread and soup down from the tavern,
-  and the children carry the wet blankets up to the tavern to dry. You give the keeper
-  his brass key. He turns it over in his hand, looks up at the lighthouse, and says that
-  the lighthouse will want oil before the evening. You walk up the cliff together.
-
-  """
-
-// Runs a test's commands on a machine that has six `endings` that are the same, and twelve `days`.
-fn with_passages(commands: fn()) {
-  with_tool(() => {
-    var endings = "== start -> e1 e2 e3 e4 e5 e6\n", days = ""
-    for ending in 1..=6 { endings.add("== e{ending}\n{storm}{noon}") }
-    for day in 1..=12 {
-      next = if day < 12 { " -> day{day + 1}" } else { "" }
-      days.add("== day{day}{next}\n{storm}Day {day}.\n")
-    }
-
-    write_file("endings", endings)
-    write_file("days", days)
-    commands()
-  })
-}
-
 test "a passage is lifted with no byte to spare, and isn't cut short to fit" with scenarios {
   with_passages(() => {
     packing = run_command("pack endings -o out --memory 1212")
@@ -186,14 +155,5 @@ test "the first day's text is kept for all the others" with scenarios {
       "day11  day10         689",
       "day12  day11         705",
     ]
-
-    expect run_command("play out 1 --save endings").exit_code == 2
-    expect run_command("pack endings -o again").stderr.contains("3,528 bytes of text")
-    write_file("torn", "BSS1 torn")
-    write_file("empty", "")
-    expect run_command("play out 1 1 --save torn")
-      == CommandResult { stdout: "{storm}Day 1.\n{storm}Day 2.\n{storm}Day 3.\n" }
-    expect run_command("play out 1 --resume torn --save empty")
-      == CommandResult { stdout: "{storm}Day 3.\n{storm}Day 4.\n" }
   })
 }

@@ -9,11 +9,16 @@ import ../stories
 import ./machine { cliff, door, harbor, stairs, tavern, title }
 import ./machine { first_edition, publish, refusal, save_of, with_tool }
 
-test "a wrong choice or a wrong file is refused" with scenarios {
+test "a choice that the scene doesn't have is refused" with scenarios {
   with_tool(() => {
     expect run_command("play old 1")
       == CommandResult { ..refusal(1, "at step 1, the scene has no choice 1"), stdout: "Hi.\n" }
     expect run_command("play old 0").exit_code == 2
+  })
+}
+
+test "a file that isn't a packed script is refused" with scenarios {
+  with_tool(() => {
     for command in ["play", "unpack", "inspect"] {
       expect run_command("{command} story") == refusal(1, "this isn't a packed script")
     }
@@ -39,7 +44,7 @@ test "a file that only begins like a packed script is refused by its checksum" w
   })
 }
 
-test "play begins at a named scene, and can go back above it" with scenarios {
+test "play begins at a named scene, and its choices can lead above that" with scenarios {
   with_tool(() => {
     publish("first", first_edition)
     expect run_command("play first --from title") == CommandResult { stdout: title }

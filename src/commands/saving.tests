@@ -2,8 +2,8 @@
 import file_details
 import server/scenarios { CommandResult, main_host, read_file, read_file_bytes }
 import server/scenarios { run_command, write_file }
-import ./machine { door, lamp, rainy_harbor, stairs, tavern, title }
-import ./machine { first_edition, publish, refusal, save_of, set_mode, story, with_save, with_tool }
+import ./machine { door, first_edition, lamp, rainy_harbor, stairs, storm, tavern, title }
+import ./machine { publish, refusal, save_of, set_mode, with_passages, with_save, with_tool }
 
 test "a scene's save is the same however it was reached" with scenarios {
   with_tool(() => {
@@ -41,11 +41,21 @@ test "the packed script is never overwritten by a save" with scenarios {
   })
 }
 
-test "a script is never overwritten by a save" with scenarios {
-  with_tool(() => {
-    refused = run_command("play old --save story")
-    expect read_file("story") == story
-    expect refused.exit_code == 2 and refused.stdout == "" and refused.stderr.contains("story")
+test "a save spares a script, but replaces a torn save or an empty file" with scenarios {
+  with_passages(() => {
+    expect run_command("pack days -o out --memory 750").exit_code == 0
+    before = read_file_bytes("endings")
+    refused = run_command("play out 1 --save endings")
+    expect refused.exit_code == 2 and refused.stdout == "" and refused.stderr.contains("endings")
+    expect read_file_bytes("endings") == before
+    expect run_command("pack endings -o again").stderr.contains("3,528 bytes of text")
+
+    write_file("torn", "BSS1 torn")
+    write_file("empty", "")
+    expect run_command("play out 1 1 --save torn")
+      == CommandResult { stdout: "{storm}Day 1.\n{storm}Day 2.\n{storm}Day 3.\n" }
+    expect run_command("play out 1 --resume torn --save empty")
+      == CommandResult { stdout: "{storm}Day 3.\n{storm}Day 4.\n" }
   })
 }
 
@@ -129,7 +139,7 @@ test "a reader whose scene is gone is moved back, and takes no choice" with scen
   })
 }
 
-test "a reader who's moved back can't go back" with scenarios {
+test "a reader who's moved back can't take a step back either" with scenarios {
   with_save(() => {
     before = read_file_bytes("slot")
     for steps in ["back", "1 back"] {
@@ -163,6 +173,13 @@ test "a save that's damaged or can't be read is refused before anything is print
     }
 
     expect run_command("play first --resume none") == refusal(2, `"none": no such file or folder`)
+    expect read_file_bytes("slot") == save
+  })
+}
+
+test "--from and --resume are refused together" with scenarios {
+  with_save(() => {
+    save = read_file_bytes("slot")
     both = run_command("play first --resume slot --from title --save slot")
     expect both.exit_code == 2 and both.stdout == ""
     expect read_file_bytes("slot") == save
