@@ -1,13 +1,5 @@
 import random
-import ./dominators
-import ./plan
-import ./script { Scene }
-import ./stories { can_skip }
-import ./writer
-
-fn plain_file(scenes: [Scene]) -> List<u8> {
-  writer.write(scenes, plan.plain_blocks(scenes), dominators.find(scenes))
-}
+import ./stories { can_skip, plain_file }
 
 test "a save leads to the nearest scene that's left, of those that couldn't be skipped" (
   seed: Int,

@@ -1,7 +1,4 @@
-import ./dominators
-import ./plan
 import ./stories
-import ./writer
 
 // The checksum is from zlib.
 expect Save { names: ["pier", "a"] }.encode() == concat([
@@ -16,7 +13,7 @@ expect Save { names: ["pier", "a"] }.encode() == concat([
 
 test "a save names just the scenes that can't be skipped, nearest first" (seed: Int) {
   scenes = stories.random_story(seed, 15)
-  file = writer.write(scenes, plan.plain_blocks(scenes), dominators.find(scenes))
+  file = stories.plain_file(scenes)
   story = packed.open(file)
   for goal in 0..scenes.size {
     // Of two scenes that can't be skipped, the nearer has more such scenes of its own.

@@ -1,6 +1,9 @@
 // Stories for tests.
 import random
+import ./dominators
+import ./plan
 import ./script { Scene }
+import ./writer
 
 // A story with forks, merges and loops, in which every scene can be reached. Its scenes share
 // whole sentences, words and noise, and a few are empty.
@@ -28,6 +31,11 @@ pub fn random_story(seed: Int, count: Int) -> List<Scene> {
   }
 
   scenes
+}
+
+// A packed script that copies nothing.
+pub fn plain_file(scenes: [Scene]) -> List<u8> {
+  writer.write(scenes, plan.plain_blocks(scenes), dominators.find(scenes))
 }
 
 // Whether some route gets to the goal without passing through the other scene.

@@ -1,6 +1,5 @@
-import ./dominators
 import ./layout
-import ./plan
+import ./stories { plain_file }
 import ./writer
 
 // A line that starts at scene 0, and then runs from the last scene back to scene 1.
@@ -9,7 +8,7 @@ fn line_of(count: Int) -> List<u8> {
     Scene { name: "s{number}", choices: [(number + count - 1) % count] }
   })
 
-  writer.write(scenes, plan.plain_blocks(scenes), dominators.find(scenes))
+  plain_file(scenes)
 }
 
 test "each dominator is found, going down or in any other order" {
@@ -29,7 +28,7 @@ test "each dominator is found, going down or in any other order" {
 
 test "parents that go round in a circle are refused" {
   scenes = script.parse("== a -> b\n== b -> d\n== c\n== d -> c")
-  file = writer.write(scenes, plan.plain_blocks(scenes), dominators.find(scenes))
+  file = plain_file(scenes)
   var circles = 0
   for at in layout.header_size..file.size {
     for byte in 0..256 {

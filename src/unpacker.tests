@@ -2,14 +2,11 @@ import random
 import ./layout
 import ./plan
 import ./report
+import ./stories { plain_file }
 import ./writer
 
 const frozen_file: [u8] = embed "../test/frozen/maze.pack"
 const frozen_story: [u8] = embed "../test/frozen/maze.story"
-
-fn plain_file(scenes: [Scene]) -> List<u8> {
-  writer.write(scenes, plan.plain_blocks(scenes), dominators.find(scenes))
-}
 
 test "the check refuses other text, other choices and any other memory" {
   scenes = script.parse("== a -> b\none\n== b\ntwo")

@@ -1,10 +1,9 @@
-import ./dominators
 import ./huffman
 import ./script
+import ./stories { plain_file }
 
 test "a one-scene file, worked by hand" {
-  scenes = script.parse("== a\nxyx")
-  file = write(scenes, plan.plain_blocks(scenes), dominators.find(scenes))
+  file = plain_file(script.parse("== a\nxyx"))
 
   // One scene needs 12 + 4 + 3 bytes of memory, and its block of 7 bits needs a 3-bit index.
   expect file[..4] == "BSC1".bytes and file[8..17] == [1, 0, 0, 0, 19, 0, 0, 0, 3]
