@@ -1,19 +1,11 @@
 #!/usr/bin/env python3
 """Holds the built program to FORMAT.md, and to the files that it has packed in the past."""
-import os
 import pathlib
-import subprocess
 
 import reference
+from program import FROZEN_PACK, succeed
 
-# Users have files like this one, so it must never be packed again to make a test pass.
-FROZEN = pathlib.Path(__file__).parent / "frozen"
-story, packed = FROZEN / "maze.story", FROZEN / "maze.pack"
-
-
-def run(*arguments):
-    command = [os.environ["PROGRAM"], *arguments]
-    return subprocess.run(command, capture_output=True, check=True, timeout=120).stdout
+story = FROZEN_PACK.with_suffix(".story")
 
 
 def dominators(frames, goal):
@@ -34,14 +26,14 @@ def dominators(frames, goal):
 def check(file):
     """Both readers have to get the story back. Returns its frames."""
     script, frames = reference.read(file.read_bytes())
-    assert script == run("unpack", file) == story.read_bytes()
+    assert script == succeed("unpack", file).stdout == story.read_bytes()
     for frame in frames:
         assert {copy.scene for copy in frame.copies} <= dominators(frames, frame.scene)
     return frames
 
 
 # The frozen file has whole and partial copies, of texts and phrases, with levels counted both ways.
-frames = check(packed)
+frames = check(FROZEN_PACK)
 copies = [copy for frame in frames for copy in frame.copies]
 assert len({(copy.is_whole, copy.entry == 0) for copy in copies}) == 4
 assert len({(copy.is_whole, copy.counts_down) for copy in copies}) == 4
@@ -49,5 +41,5 @@ assert any(copy.overlaps for copy in copies) and any(copy.entry > 8 for copy in 
 assert {frame.is_kept for frame in frames} == {False, True}
 
 for limit in [1_000_000, 1500, 1000, 700]:
-    run("pack", story, "-o", "fresh", "--memory", str(limit))
+    succeed("pack", story, "-o", "fresh", "--memory", str(limit))
     check(pathlib.Path("fresh"))

@@ -1,25 +1,18 @@
 #!/usr/bin/env python3
 """A long passage that many scenes share has to be stored once, if the limit has room for it."""
 import os
-import subprocess
-from pathlib import Path
 
+from program import pack, succeed
 from stories import novel, render
 
 # 3,001 bytes of prose, which take about 1,500 when they're packed.
 PASSAGE = "".join(novel(20)[0])[:3000] + "\n"
 
 
-def run(*arguments):
-    command = [os.environ["PROGRAM"], *arguments]
-    return subprocess.run(command, capture_output=True, check=True, timeout=120).stdout
-
-
 def size(story, limit):
     script = render(*story)
-    Path("story").write_text(script)
-    run("pack", "story", "-o", "packed", "--memory", str(limit))
-    assert run("unpack", "packed").decode() == script
+    pack(script, limit)
+    assert succeed("unpack", "packed").stdout.decode() == script
     return os.path.getsize("packed")
 
 

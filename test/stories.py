@@ -20,6 +20,13 @@ def rivals(texts):
     return ["\n"] + [text + "\n" for text in texts], [range(1, len(texts) + 1)] + [[]] * len(texts)
 
 
+def long_line(back_to=lambda scene: scene // 2):
+    """100,000 scenes in a line. Each leads on, the last to the start, and can also go back."""
+    count = 100_000
+    texts = [f"Step {scene}.\n" for scene in range(count)]
+    return texts, [[(scene + 1) % count, back_to(scene)] for scene in range(count)]
+
+
 def novel(count):
     """Chapters that fork and merge again. Some branches loop back to their fork."""
     words = [noise(rng.randint(2, 9)) for _ in range(4000)]
