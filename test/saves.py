@@ -1,115 +1,161 @@
 #!/usr/bin/env python3
 """Holds saves to FORMAT.md, and tries them on an old packed script and on the deepest stories."""
 import os
-import resource
 import subprocess
 from pathlib import Path
 
 import reference
-from stories import render
+from program import FROZEN_PACK, PROGRAM, Result, pack, run
+from stories import long_line, render
 
-FROZEN = Path(__file__).parent / "frozen" / "maze.pack"
+# Beginning at a scene, saving and resuming each have to take less than this, in any story.
+MOST_SECONDS = 2
+
+# The start has no text, and the command line escapes the character that names the other scene.
+ODD_NAME = "\U0010fe80"
+TWO_SCENES = f"== a -> {ODD_NAME}\n== {ODD_NAME}\nFound.\n"
+
+HUGE_SIZE = 1 << 36
 slot = Path("slot")
 
 
-def run(*arguments):
-    done = subprocess.run([os.environ["PROGRAM"], *arguments], capture_output=True, timeout=120)
-    return done.returncode, done.stdout.decode(), done.stderr.decode()
+def check(function):
+    """Runs a check at once, in an empty folder that's named after it."""
+    os.mkdir(function.__name__)
+    os.chdir(function.__name__)
+    function()
+    os.chdir("..")
 
 
 def play(*arguments):
-    """The ticket allows two seconds. They're the processor's, so a busy machine passes too."""
-    before = sum(resource.getrusage(resource.RUSAGE_CHILDREN)[:2])
     result = run("play", *arguments)
-    seconds = sum(resource.getrusage(resource.RUSAGE_CHILDREN)[:2]) - before
-    assert seconds < 2, (arguments, seconds)
+    assert result.seconds < MOST_SECONDS, (arguments, result.seconds)
     return result
 
 
-def pack(name, script, *options):
-    Path("story").write_text(script)
-    assert run("pack", "story", "-o", name, *options)[0] == 0
+def printed(text):
+    return Result(stdout=text.encode())
 
 
-for name, text, save in reference.saves(FROZEN.read_bytes()):
-    assert play(FROZEN, "--from", name, "--save", slot) == (0, text.decode(), "")
-    assert slot.read_bytes() == save
-    assert play(FROZEN, "--resume", slot) == (0, text.decode(), "")
+def save_to(path, *steps):
+    """The command, for the checks that give it streams of their own."""
+    return [PROGRAM, "play", "packed", *steps, "--save", path]
 
-# A line of 100,000 scenes, each of which can also go a long way back.
-count = 100_000
-texts = [f"Step {scene}.\n" for scene in range(count)]
-line = render(texts, [[(scene + 1) % count, scene // 2] for scene in range(count)])
-pack("line", line)
-assert play("line", "--from", "s99999", "--save", slot) == (0, texts[-1], "")
-assert slot.read_bytes() == reference.save([f"s{scene}" for scene in reversed(range(count))])
-assert play("line", "2", "--resume", slot) == (0, texts[-1] + texts[49_999], "")
 
-# Only one name is left, and it's the last to be tried. Its scene is now at the far end.
-renamed = line.replace(" s", " t").replace(" t99999", " s0")
-pack("renamed", renamed, "--memory", str(16 * count + len(texts[-1])))
-notice = "storypack: the saved scene s99999 is gone, so you're back at s0\n"
-assert play("renamed", "--resume", slot, "--save", slot) == (0, texts[-1], notice)
-assert slot.read_bytes() == reference.save(["s0"] + [f"t{n}" for n in reversed(range(count - 1))])
+@check
+def each_scene_of_an_old_file_is_saved_and_resumed():
+    for name, text, save in reference.saves(FROZEN_PACK.read_bytes()):
+        assert play(FROZEN_PACK, "--from", name, "--save", slot) == Result(stdout=text)
+        assert slot.read_bytes() == save
+        assert play(FROZEN_PACK, "--resume", slot) == Result(stdout=text)
 
-# A dominator fills the whole buffer, and has a great many choices.
-texts = ["\n", "a" * 100_000 + "\n"] + texts[:1000]
-choices = [[1], [2] * 500_000] + [[scene + 1] for scene in range(2, 1001)] + [[]]
-pack("full", render(texts, choices), "--memory", str(32 + len(texts[1])))
-assert play("full", "--from", "s1001") == (0, texts[-1], "")
 
-# The command line escapes this character, and the name still has to match.
-pack("odd", "== a -> \U0010fe80\n== \U0010fe80\nFound.\n")
-assert play("odd", "--from", "\U0010fe80".encode()) == (0, "Found.\n", "")
+@check
+def the_deepest_scene_is_saved_and_resumed_even_after_renaming():
+    texts, choices = long_line()
+    count, script = len(texts), render(texts, choices)
+    pack(script)
+    assert play("packed", "--from", "s99999", "--save", slot) == printed(texts[-1])
+    assert slot.read_bytes() == reference.save([f"s{scene}" for scene in reversed(range(count))])
+    assert play("packed", "2", "--resume", slot) == printed(texts[-1] + texts[49_999])
 
-# A file that's larger than any save isn't read.
-Path("huge").touch()
-os.truncate("huge", 1 << 36)
-assert play("odd", "--resume", "huge") == (1, "", "storypack: this isn't a save\n")
-Path("huge").unlink()
+    # Only one name is left, and it's the last to be tried. Its scene is now at the far end.
+    pack(script.replace(" s", " t").replace(" t99999", " s0"), 16 * count + len(texts[-1]))
+    notice = "storypack: the saved scene s99999 is gone, so you're back at s0\n"
+    assert play("packed", "--resume", slot, "--save", slot) == Result(0, texts[-1].encode(), notice)
+    renamed = [f"t{scene}" for scene in reversed(range(count - 1))]
+    assert slot.read_bytes() == reference.save(["s0"] + renamed)
 
-# A link doesn't hide the packed script, and a reader whose text was lost keeps their place.
-os.link("odd", "hard")
-os.symlink("odd", "soft")
-for link in ["hard", "soft"]:
-    assert play("odd", "--save", link)[:2] == (2, "")
 
-before = slot.read_bytes()
-reader, writer = os.pipe()
-os.close(reader)
-command = [os.environ["PROGRAM"], "play", "odd", "1", "--save", slot]
-done = subprocess.run(command, stdout=writer, stderr=subprocess.DEVNULL, timeout=120)
-assert done.returncode == 2 and slot.read_bytes() == before
+@check
+def play_begins_below_a_dominator_that_fills_the_buffer_and_has_many_choices():
+    texts = ["\n", "a" * 100_000 + "\n"] + [f"Step {scene}.\n" for scene in range(1000)]
+    choices = [[1], [2] * 500_000] + [[scene + 1] for scene in range(2, 1001)] + [[]]
+    pack(render(texts, choices), 32 + len(texts[1]))
+    assert play("packed", "--from", "s1001") == printed(texts[-1])
 
-# Devices and pipes aren't replaced, and nor is a file that a standard stream leads to.
-save = reference.save(["a"])
-command = [os.environ["PROGRAM"], "play", "odd", "--save"]
-assert play("odd", "--save", "/dev/null") == (0, "", "")
-assert subprocess.check_output(command + ["/dev/stdout"], timeout=120) == save
-log = Path("log")
-for stream in ["/dev/stdout", "/dev/stderr", "/dev/fd/1", "/dev/fd/2"]:
-    log.write_bytes(b"Earlier.\n")
+
+@check
+def a_name_that_the_command_line_escapes_still_matches():
+    pack(TWO_SCENES)
+    assert play("packed", "--from", ODD_NAME.encode()) == printed("Found.\n")
+
+
+@check
+def a_file_that_is_larger_than_any_save_is_not_read():
+    pack(TWO_SCENES)
+    slot.touch()
+    os.truncate(slot, HUGE_SIZE)
+    assert play("packed", "--resume", slot) == Result(1, stderr="storypack: this isn't a save\n")
+    slot.unlink()
+
+
+@check
+def a_damaged_save_of_any_size_is_replaced_at_once():
+    pack(TWO_SCENES)
+    slot.write_bytes(b"BSS1")
+    os.truncate(slot, HUGE_SIZE)
+    assert play("packed", "--save", slot).exit_code == 0
+    assert slot.read_bytes() == reference.save(["a"])
+
+
+@check
+def a_link_does_not_hide_the_packed_script():
+    pack(TWO_SCENES)
+    os.link("packed", "hard")
+    os.symlink("packed", "soft")
+    for link in ["hard", "soft"]:
+        result = play("packed", "--save", link)
+        assert result.exit_code == 2 and result.stdout == b""
+
+
+@check
+def a_reader_whose_text_was_lost_keeps_their_place():
+    pack(TWO_SCENES)
+    before = reference.save(["a"])
+    slot.write_bytes(before)
+    reader, writer = os.pipe()
+    os.close(reader)
+    done = subprocess.run(save_to(slot, "1"), stdout=writer, stderr=subprocess.DEVNULL, timeout=120)
+    os.close(writer)
+    assert done.returncode == 2 and slot.read_bytes() == before
+
+
+@check
+def a_device_or_a_pipe_takes_a_save():
+    pack(TWO_SCENES)
+    assert play("packed", "--save", "/dev/null") == Result()
+    assert subprocess.check_output(save_to("/dev/stdout"), timeout=120) == reference.save(["a"])
+
+
+@check
+def a_file_that_a_standard_stream_leads_to_is_added_to():
+    pack(TWO_SCENES)
+    log = Path("log")
+    for stream in ["/dev/stdout", "/dev/stderr", "/dev/fd/1", "/dev/fd/2"]:
+        log.write_bytes(b"Earlier.\n")
+        with log.open("ab") as out:
+            subprocess.run(save_to(stream), stdout=out, stderr=out, check=True, timeout=120)
+        assert log.read_bytes() == b"Earlier.\n" + reference.save(["a"])
+
+
+@check
+def any_other_descriptor_is_refused_since_its_file_would_be_emptied():
+    pack(TWO_SCENES)
+    log, before = Path("log"), b"Earlier.\n" + reference.save(["a"])
+    log.write_bytes(before)
     with log.open("ab") as out:
-        subprocess.run(command + [stream], stdout=out, stderr=out, check=True, timeout=120)
-    assert log.read_bytes() == b"Earlier.\n" + save
+        command = save_to(f"/dev/fd/{out.fileno()}")
+        done = subprocess.run(command, pass_fds=[out.fileno()], capture_output=True, timeout=120)
+    assert done.returncode == 2 and log.read_bytes() == before
 
-# Any other descriptor's file would be emptied.
-with log.open("ab") as out:
-    command.append(f"/dev/fd/{out.fileno()}")
-    done = subprocess.run(command, pass_fds=[out.fileno()], capture_output=True, timeout=120)
-assert done.returncode == 2 and log.read_bytes() == b"Earlier.\n" + save
 
-# A file that's written while the scenes are printed is spared too. This scene fills the pipe.
-text = "a" * 2_000_000 + "\n"
-pack("long", "== a\n" + text)
-command = [os.environ["PROGRAM"], "play", "long", "--save", "late"]
-with subprocess.Popen(command, stdout=subprocess.PIPE, stderr=subprocess.DEVNULL) as playing:
-    first = playing.stdout.read(1)
-    Path("late").write_text("A new chapter.\n")
-    assert first + playing.stdout.read() == text.encode()
-assert playing.returncode == 2 and Path("late").read_text() == "A new chapter.\n"
-
-# Only a file's first bytes are read, so a damaged save of any size is replaced at once.
-Path("huge").write_bytes(b"BSS1")
-os.truncate("huge", 1 << 36)
-assert play("odd", "--save", "huge")[0] == 0 and Path("huge").read_bytes() == save
+@check
+def a_file_that_is_written_while_the_scenes_are_printed_is_spared():
+    text = "a" * 2_000_000 + "\n"  # This fills the pipe.
+    pack("== a\n" + text)
+    with subprocess.Popen(save_to(slot), stdout=subprocess.PIPE, stderr=subprocess.DEVNULL) as child:
+        first = child.stdout.read(1)
+        slot.write_text("A new chapter.\n")
+        assert first + child.stdout.read() == text.encode()
+    assert child.returncode == 2 and slot.read_text() == "A new chapter.\n"
