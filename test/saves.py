@@ -154,7 +154,8 @@ def any_other_descriptor_is_refused_since_its_file_would_be_emptied():
 def a_file_that_is_written_while_the_scenes_are_printed_is_spared():
     text = "a" * 2_000_000 + "\n"  # This fills the pipe.
     pack("== a\n" + text)
-    with subprocess.Popen(save_to(slot), stdout=subprocess.PIPE, stderr=subprocess.DEVNULL) as child:
+    command = save_to(slot)
+    with subprocess.Popen(command, stdout=subprocess.PIPE, stderr=subprocess.DEVNULL) as child:
         first = child.stdout.read(1)
         slot.write_text("A new chapter.\n")
         assert first + child.stdout.read() == text.encode()
