@@ -1,13 +1,17 @@
 # Notes
 
+## Open question about the spec
+Does the exception in rule 8 cover `--save` too? If a save's last sync fails and the disk then can't
+read the file back, `play` exits with 2 although the save has moved. README.md says so.
+
 ## Rules that must always hold
 1. Every scene unpacks to its exact text by any route, including routes with loops.
 2. A scene never refers to one that the player could have skipped.
 3. No route needs more memory than was reported, some route needs just that much, and it's never
    over the limit.
 4. A phrase is lifted only if the total shrinks and the memory limit still holds.
-5. A story whose scenes repeat one long passage stores it once, if the limit has room to hold it
-   for all of them. But if other uses of that room make a smaller file, the smaller file wins.
+5. A story whose scenes repeat one long passage stores it once, if the limit has room to hold it for
+   all of them. But if other uses of that room make a smaller file, the smaller file wins.
 6. A packed script follows FORMAT.md, and one that was packed in the past still plays.
 7. A damaged packed script or save is refused, and neither can crash the player.
 8. A run that fails leaves the script, any earlier packed script and any earlier save as they were.
@@ -23,8 +27,6 @@
 
 ## Other rules
 ### Scripts
-- A script with a scene that no route reaches is refused, and the scene is named.
-- A script can be up to 1 GiB, since the format's sizes have 32 bits.
 - `pack` refuses to write over its own script, and `play --save` over its packed script, by any
   path.
 - `unpack` gives back every name, choice and text, but not a byte-order mark, blank lines before the
@@ -65,8 +67,8 @@
   byte less of limit, or one use on a branch with no room, can make the file much larger.
 
 ### Playing and saving
-- Packed scripts are taken not to come from strangers, so `play`, `unpack` and `inspect` have no
-  memory limit of their own. A hand-made file of 118 bytes can make `unpack` take 3 GB.
+- `play`, `unpack` and `inspect` have no memory limit of their own. A hand-made file of 118 bytes
+  can make `unpack` take 3 GB. But the part of a buffer that isn't needed is never touched.
 - `play` only notices damage behind a forged checksum if it can't unpack a scene on its route.
   `unpack` and `inspect` also refuse such a file if its dominators or its memory are wrong.
 - `--from`, `--save` and `--resume` each take a second or two at most, even at the end of 100,000
@@ -74,7 +76,5 @@
 - In one edition, a scene's save is the same bytes by any route.
 - `--save` looks at its file before anything is printed, and again just before it writes. It doesn't
   look at `/dev/stdout`, `/dev/stderr`, `/dev/fd/1` or `/dev/fd/2`, which it only adds to.
-- If the disk fails when the new save is already in place, the run succeeds, and warns that the save
-  may not outlast a power cut.
-- If a write fails early and the old file already has the same bytes, a save succeeds with that
-  warning, and `pack` fails.
+- If a write fails early and the old file already has the same bytes, `pack` fails, but a save
+  succeeds, with the warning about a power cut.
